@@ -1,0 +1,63 @@
+// The song's clock. Steps and ticks are both counted from 0 at the start of the song, and a step's
+// tick is always worked out from its number, so there's no error to build up.
+
+// How long steps and bars are, and how late the off-beat steps are played.
+pub type Grid {
+  pub readonly ticks_per_step: Int,
+  pub readonly swing_ticks: Int,
+  pub readonly steps_per_bar: Int,
+} where 0 <= swing_ticks < ticks_per_step, steps_per_bar >= 1
+
+pub type GridError = bad_resolution | bad_swing | bad_bar
+
+GridError is Shown {
+  fn text(self) -> Text {
+    match self {
+      :bad_resolution => "a step has to last at least one tick"
+      :bad_swing => "swing has to be at least 0 ticks, and less than a whole step"
+      :bad_bar => "a bar has to have at least one step"
+    }
+  }
+}
+
+// Makes a grid. With sixteenth-note steps, `ticks_per_step` is a quarter of the sequencer's ticks
+// per quarter note. A swing of a third of a step gives a triplet feel.
+pub fn Grid.new(ticks_per_step: Int, swing_ticks: Int = 0, steps_per_bar: Int = 16) -> Grid
+    fails GridError {
+  claim succeeds == (0 <= swing_ticks < ticks_per_step and steps_per_bar >= 1)
+  claim if succeeds {
+    result == Grid { ticks_per_step, swing_ticks, steps_per_bar }
+  }
+
+  if ticks_per_step < 1 { fail GridError.bad_resolution }
+  if not (0 <= swing_ticks < ticks_per_step) { fail GridError.bad_swing }
+  if steps_per_bar < 1 { fail GridError.bad_bar }
+  Grid { ticks_per_step, swing_ticks, steps_per_bar }
+}
+
+// Whether a song can be this many steps long, which it can if its last tick fits in an Int.
+pub fn Grid.reaches(self, step: Int) -> Bool {
+  claim result == (step >= 0 and step * @ticks_per_step <= Int.max_value())
+
+  step >= 0 and step.checked_mul(@ticks_per_step) is not none
+}
+
+// The tick at which a step begins, without swing.
+pub fn Grid.tick_of(self, step: Int) -> Int {
+  require @reaches(step)
+  claim result == step * @ticks_per_step
+
+  step * @ticks_per_step
+}
+
+// The tick at which a hit on this step is played. The odd steps are the off-beat ones.
+pub fn Grid.swung_tick_of(self, step: Int) -> Int {
+  require 0 <= step < Int.max_value(), @reaches(step + 1)
+  claim result == step * @ticks_per_step + if step % 2 == 1 { @swing_ticks } else { 0 }
+
+  // A hit is never early, and never reaches the next step.
+  claim step * @ticks_per_step <= result < (step + 1) * @ticks_per_step
+
+  is_off_beat = step % 2 == 1
+  @tick_of(step) + if is_off_beat { @swing_ticks } else { 0 }
+}
