@@ -7,6 +7,11 @@ must be proved
 must only panic explicitly
 
 import ./src/grid
+import ./src/name
+import ./src/pattern
 
 pub type Grid = grid.Grid
 pub type GridError = grid.GridError
+pub type Name = name.Name
+pub type Pattern = pattern.Pattern
+pub type PatternError = pattern.PatternError

@@ -1,0 +1,54 @@
+// The least common multiple, and the proof that it's the least.
+
+// It's none if it's too large for an Int.
+pub fn least_common_multiple(a: Int, b: Int) -> Int? {
+  require a >= 1, b >= 1
+  claim if result is some(least) { least >= 1 }
+  claim every n: Int {
+    if n >= 1 {
+      (n % a == 0 and n % b == 0) == (result is some(least) and n % least == 0)
+    }
+  }
+
+  divisor = a.gcd(b)
+  spec exact = a / divisor * b
+  prove every n: Int {
+    if n >= 1 and n % a == 0 and n % b == 0 { n % exact == 0 and exact <= n }
+  } by {
+    if n >= 1 and n % a == 0 and n % b == 0 { divides_common_multiples(a, b, divisor, n) }
+  }
+
+  (a / divisor).checked_mul(b)
+}
+
+proof fn divides_common_multiples(a: Int, b: Int, gcd: Int, n: Int) {
+  require a >= 1, b >= 1, gcd >= 1, n >= 1
+  require a % gcd == 0, gcd % combination(a, b) == 0, n % a == 0, n % b == 0
+  claim n % (a / gcd * b) == 0 and a / gcd * b <= n
+
+  (x, y) = bezout(a, b)
+  times = gcd / combination(a, b) * (n / b * x + n / a * y)
+  prove n * combination(a, b) == a * b * (n / b * x + n / a * y)
+  prove n * gcd == a * b * times
+  prove n == times * (a / gcd * b)
+  division_is_unique(n, a / gcd * b, times, 0)
+}
+
+// A common divisor of a and b that's a multiple of a plus a multiple of b.
+spec fn combination(a: Int, b: Int) -> Int {
+  (x, y) = bezout(a, b)
+  a * x + b * y
+}
+
+// The extended Euclidean algorithm.
+spec fn bezout(a: Int, b: Int) -> (Int, Int) {
+  decreases max(b, 0)
+  claim if a >= 1 and b >= 0 {
+    divisor = a * result.0 + b * result.1
+    1 <= divisor <= a and a % divisor == 0 and b % divisor == 0
+  }
+
+  if a < 1 or b <= 0 { return (1, 0) }
+  (x, y) = bezout(b, a % b)
+  (y, x - a / b * y)
+}
