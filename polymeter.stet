@@ -7,11 +7,56 @@ must be proved
 must only panic explicitly
 
 import ./src/grid
-import ./src/name
+import ./src/name { is_name }
 import ./src/pattern
+import ./src/section
 
 pub type Grid = grid.Grid
 pub type GridError = grid.GridError
 pub type Name = name.Name
 pub type Pattern = pattern.Pattern
 pub type PatternError = pattern.PatternError
+pub type Length = section.Length
+pub type Section = section.Section
+pub type SectionError = section.SectionError
+
+// A chain of sections on one grid. The patterns follow the song's clock, so one that's in two
+// sections plays straight across the join.
+pub type Song { pub readonly grid: Grid, pub readonly sections: List<Section> }
+  claim every each in @sections { each.grid == @grid }
+  claim every at, each in @sections {
+    each.start_step == if at == 0 { 0 } else { @sections[at - 1].end_step }
+  }
+
+pub fn Song.new(grid: Grid) -> Song {
+  claim result.grid == grid and result.sections.is_empty()
+
+  Song { grid, sections: [] }
+}
+
+// How many steps the song lasts so far.
+pub fn Song.end_step(self) -> Int { @sections.last()?.end_step else 0 }
+
+// Adds a section to the end of the song. One with no patterns is a rest.
+pub fn Song.add(edit self, name: Str, patterns: [Pattern], length: Length) fails SectionError {
+  spec start = (old self).end_step()
+
+  claim @grid == old @grid
+  claim if fails { @sections == old @sections }
+  claim if succeeds {
+    @sections.last() is some(added)
+      and @sections == old @sections + [added]
+      and added.name == name
+      and added.patterns == patterns
+      and section.is_end(@grid, patterns, length, start, added.end_step)
+  }
+
+  // A section that makes sense is only refused if its ticks wouldn't fit in an Int.
+  claim every end: Int {
+    if section.is_end(@grid, patterns, length, start, end) and @grid.reaches(end) {
+      succeeds == (is_name(name) and section.have_distinct_names(patterns))
+    }
+  }
+
+  @sections.push(section.plan(name, @grid, patterns, length, @end_step()))
+}

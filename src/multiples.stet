@@ -1,6 +1,16 @@
-// The least common multiple, and the proof that it's the least.
+// The arithmetic of realigning. Each function returns none if its answer is too large for an Int.
 
-// It's none if it's too large for an Int.
+// The first multiple of `unit` that's greater than `after`.
+pub fn next_multiple(unit: Int, after: Int) -> Int? {
+  require unit >= 1, after >= 0
+  claim if result is some(next) { next > after and next % unit == 0 }
+  claim every n: Int {
+    if n > after and n % unit == 0 { result is some(next) and next <= n }
+  }
+
+  after.checked_add(unit - after % unit)
+}
+
 pub fn least_common_multiple(a: Int, b: Int) -> Int? {
   require a >= 1, b >= 1
   claim if result is some(least) { least >= 1 }

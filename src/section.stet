@@ -1,0 +1,118 @@
+// A stretch of the song in which some patterns play against each other.
+
+import ./grid { Grid }
+import ./multiples { next_multiple }
+import ./name { Name, is_name }
+import ./pattern { Pattern, are_aligned, cycle_steps }
+
+// How long a section lasts. `until_realigned` ends it at the next step on which all of its patterns
+// begin a loop together.
+pub type Length = bars(Int) | until_realigned
+
+// A section covers the song's steps from `start_step` up to, but not including, `end_step`.
+pub type Section {
+  pub readonly name: Name,
+  pub readonly grid: Grid,
+  pub readonly patterns: List<Pattern>,
+  pub readonly start_step: Int,
+  pub readonly end_step: Int,
+} where 0 <= start_step < end_step, grid.reaches(end_step)
+  // An event names its pattern, so two with one name couldn't be told apart.
+  claim have_distinct_names(@patterns)
+
+pub type SectionError = bad_name | repeated_pattern(Text) | no_bars | nothing_to_realign | too_long
+
+SectionError is Shown {
+  fn text(self) -> Text {
+    match self {
+      :bad_name => "a section's name has to be one line, and can't be empty"
+      :repeated_pattern(name) => "two patterns in the section are called {name}"
+      :no_bars => "a section has to last at least one bar"
+      :nothing_to_realign => "a section with no patterns has to be measured in bars"
+      :too_long => "the section would end past the last tick that an Int can hold"
+    }
+  }
+}
+
+pub spec fn have_distinct_names(patterns: [Pattern]) -> Bool {
+  every i in 0..patterns.size {
+    every j in 0..i { patterns[i].name != patterns[j].name }
+  }
+}
+
+// Whether a section of this length that starts at the step `start` should end at `end`.
+pub spec fn is_end(grid: Grid, patterns: [Pattern], length: Length, start: Int, end: Int) -> Bool {
+  end > start and match length {
+    :bars(count) => end - start == count * grid.steps_per_bar
+    :until_realigned => patterns.size > 0
+      and are_aligned(patterns, end)
+      and every step in start + 1..end { not are_aligned(patterns, step) }
+  }
+}
+
+// Plans a section that starts at `start_step`.
+pub fn plan(name: Str, grid: Grid, patterns: [Pattern], length: Length, start_step: Int) -> Section
+    fails SectionError {
+  require start_step >= 0
+  claim if succeeds {
+    result.name == name
+      and result.grid == grid
+      and result.patterns == patterns
+      and result.start_step == start_step
+      and is_end(grid, patterns, length, start_step, result.end_step)
+  }
+
+  claim every end: Int {
+    if is_end(grid, patterns, length, start_step, end) and grid.reaches(end) {
+      succeeds == (is_name(name) and have_distinct_names(patterns))
+    }
+  }
+
+  if not is_name(name) { fail :bad_name }
+  check_names(patterns)
+  end_step = match length {
+    :bars(count) => after_bars(grid, count, start_step)
+    :until_realigned => next_realignment(patterns, start_step)
+  }
+
+  if not grid.reaches(end_step) { fail :too_long }
+  Section { name, grid, patterns, start_step, end_step }
+}
+
+fn check_names(patterns: [Pattern]) fails SectionError {
+  claim succeeds == have_distinct_names(patterns)
+
+  for at, pattern in patterns {
+    if patterns[..at].any(earlier => earlier.name == pattern.name) {
+      fail :repeated_pattern(pattern.name)
+    }
+  }
+}
+
+fn after_bars(grid: Grid, count: Int, start_step: Int) -> Int fails SectionError {
+  if count < 1 { fail :no_bars }
+  steps = count.checked_mul(grid.steps_per_bar) else fail :too_long
+  start_step.checked_add(steps) else fail :too_long
+}
+
+fn next_realignment(patterns: [Pattern], start_step: Int) -> Int fails SectionError {
+  require start_step >= 0
+  claim if succeeds {
+    patterns.size > 0 and result > start_step and are_aligned(patterns, result)
+  }
+
+  claim every step: Int {
+    if patterns.size > 0 and step > start_step and are_aligned(patterns, step) {
+      succeeds and result <= step
+    }
+  }
+
+  if patterns.is_empty() { fail :nothing_to_realign }
+  cycle = cycle_steps(patterns) else fail :too_long
+  next_multiple(cycle, start_step) else fail :too_long
+}
+
+pub fn Section.start_tick(self) -> Int { @grid.tick_of(@start_step) }
+
+// The first tick after the section, which is where the next one starts.
+pub fn Section.end_tick(self) -> Int { @grid.tick_of(@end_step) }
