@@ -6,6 +6,7 @@ pub module
 must be proved
 must only panic explicitly
 
+import ./src/event
 import ./src/grid
 import ./src/name { is_name }
 import ./src/pattern
@@ -19,6 +20,8 @@ pub type PatternError = pattern.PatternError
 pub type Length = section.Length
 pub type Section = section.Section
 pub type SectionError = section.SectionError
+pub type Event = event.Event
+pub type EventKind = event.EventKind
 
 // A chain of sections on one grid. The patterns follow the song's clock, so one that's in two
 // sections plays straight across the join.

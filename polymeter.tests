@@ -49,3 +49,44 @@ test "a section is too long if its steps or its ticks don't fit" {
   patterns = lengths.map(length => Pattern.parse("drum {length}", "x".repeat(length)))
   expect song.add("a", patterns, :until_realigned) fails :too_long
 }
+
+fn ticks_of(events: [Event], kind: EventKind, name: Str) -> List<Int> {
+  events.filter(each => each.kind == kind and each.pattern == name).map(each => each.tick)
+}
+
+test "swing moves a hit on a loop's first step, but not the boundary" {
+  var song = Song(Grid(10, swing_ticks: 3))
+  song.add("a", [Pattern.parse("three", "x.x"), Pattern.parse("two", "x.")], :until_realigned)
+  expect song.sections[0].events().map(each => (each.tick, each.kind, each.pattern)) == [
+    (0, :loop_start, "three"),
+    (0, :loop_start, "two"),
+    (0, :hit, "three"),
+    (0, :hit, "two"),
+    (20, :loop_start, "two"),
+    (20, :hit, "three"),
+    (20, :hit, "two"),
+    (30, :loop_start, "three"),
+    (33, :hit, "three"),
+    (40, :loop_start, "two"),
+    (40, :hit, "two"),
+    (53, :hit, "three"),
+  ]
+}
+
+test "a pattern that enters late is already in its place on the song's clock" {
+  var song = Song(Grid(10))
+  song.add("intro", [kick()], :bars(1))
+  song.add("verse", [kick(), clave()], :bars(1))
+  events = song.sections[1].events()
+  expect ticks_of(events, :loop_start, "clave") == [200, 250, 300]
+  expect ticks_of(events, :hit, "clave") == [180, 200, 230, 250, 280, 300]
+}
+
+test "boundaries are still exact where a float would have lost the tick" {
+  var song = Song(Grid(25, swing_ticks: 8))
+  song.add("ages", [], :bars(7_000_000_000_000_000))
+  song.add("at last", [hat()], :bars(1))
+  start = 2_800_000_000_000_000_000
+  expect ticks_of(song.sections[1].events(), :loop_start, "hat")
+    == [start, start + 175, start + 350]
+}

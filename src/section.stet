@@ -1,5 +1,8 @@
 // A stretch of the song in which some patterns play against each other.
 
+part playing
+
+import ./event { Event, EventKind, are_ascending }
 import ./grid { Grid }
 import ./multiples { next_multiple }
 import ./name { Name, is_name }

@@ -1,0 +1,74 @@
+// Turns a section into events. Swing keeps a hit inside its own step, so going through the steps in
+// order gives the events in order, with no sort.
+
+part of section
+
+// All of the section's events, in ascending tick order.
+pub fn Section.events(self) -> List<Event> {
+  claim result == events_before(self, @end_step)
+
+  var events = List<Event>()
+  for step in @start_step..@end_step {
+    invariant events == events_before(self, step)
+
+    events.append(@events_at(step))
+  }
+
+  events
+}
+
+// The events of one step of the song, for a sequencer that plays as it goes. The loop boundaries
+// come first and then the hits, each in the order of the section's patterns.
+pub fn Section.events_at(self, step: Int) -> List<Event> {
+  require @start_step <= step < @end_step
+  claim result == step_events(self, step)
+
+  on_grid = @grid.tick_of(step)
+  var events = List<Event>()
+  for at, each in @patterns {
+    invariant events == boundaries(@patterns[..at], step, on_grid)
+
+    if each.loops_at(step) {
+      events.push(Event { tick: on_grid, kind: :loop_start, pattern: each.name })
+    }
+  }
+
+  swung = @grid.swung_tick_of(step)
+  for at, each in @patterns {
+    invariant events == boundaries(@patterns, step, on_grid) + hits(@patterns[..at], step, swung)
+
+    if each.hits_at(step) {
+      events.push(Event { tick: swung, kind: :hit, pattern: each.name })
+    }
+  }
+
+  events
+}
+
+// The events of the section's steps that come before `end`.
+pub spec fn events_before(section: Section, end: Int) -> [Event] {
+  decreases max(end, 0)
+
+  if end <= section.start_step { return [] }
+  events_before(section, end - 1) + step_events(section, end - 1)
+}
+
+pub spec fn step_events(section: Section, step: Int) -> [Event] {
+  on_grid = step * section.grid.ticks_per_step
+  swung = if step % 2 == 0 { on_grid } else { on_grid + section.grid.swing_ticks }
+  boundaries(section.patterns, step, on_grid) + hits(section.patterns, step, swung)
+}
+
+spec fn boundaries(patterns: [Pattern], step: Int, tick: Int) -> [Event] {
+  events_for(patterns.filter(each => step % each.steps.size == 0), :loop_start, tick)
+}
+
+spec fn hits(patterns: [Pattern], step: Int, tick: Int) -> [Event] {
+  events_for(patterns.filter(each => step >= 0 and each.steps[step % each.steps.size]), :hit, tick)
+}
+
+// No section has a tick outside this range, but a spec function needs a value there.
+spec fn events_for(patterns: [Pattern], kind: EventKind, tick: Int) -> [Event] {
+  if not (0 <= tick <= Int.max_value()) { return [] }
+  patterns.map(each => Event { tick, kind, pattern: each.name })
+}

@@ -1,0 +1,86 @@
+// Compares the package with a drum machine that counts ticks one at a time, and never divides.
+
+import polymeter { Event, Grid, Length, Pattern, Song }
+
+type Few = Int where 1 <= it <= 5
+type Steps = List<Bool> where 1 <= it.size <= 7
+
+// A part with no number of bars plays until it realigns.
+data Part { plays: [Bool; 3], bars: Few? }
+
+data Drum { name: Text, steps: List<Bool>, position: Int = 0 }
+
+data Machine {
+  drums: List<Drum>,
+  ticks_per_step: Int,
+  swing_ticks: Int,
+  tick: Int = 0,
+  is_off_beat: Bool = false,
+}
+
+// Every drum keeps its place, even while it's muted.
+fn Machine.play_step(edit self, plays: [Bool], edit heard: List<Event>) {
+  for elapsed in 0..@ticks_per_step {
+    for at, drum in @drums {
+      if plays[at] and elapsed == 0 and drum.position == 0 {
+        heard.push(Event { tick: @tick, kind: :loop_start, pattern: drum.name })
+      }
+    }
+
+    is_due = elapsed == if @is_off_beat { @swing_ticks } else { 0 }
+    for at, drum in @drums {
+      if plays[at] and is_due and drum.steps[drum.position] {
+        heard.push(Event { tick: @tick, kind: :hit, pattern: drum.name })
+      }
+    }
+
+    @tick += 1
+  }
+
+  @is_off_beat = not @is_off_beat
+  for edit drum in @drums {
+    drum.position += 1
+    if drum.position == drum.steps.size { drum.position = 0 }
+  }
+}
+
+fn Machine.play(edit self, part: Part, steps_per_bar: Int) -> List<Event> {
+  var heard = List<Event>()
+  if part.bars is some(bars) {
+    for _ in 0..bars * steps_per_bar { @play_step(part.plays, edit heard) }
+    return heard
+  }
+
+  loop {
+    @play_step(part.plays, edit heard)
+    if [0, 1, 2].all(at => not part.plays[at] or @drums[at].position == 0) { return heard }
+  }
+}
+
+test "a song plays what the drum machine does" (
+  steps: [Steps; 3],
+  parts: [Part; 4],
+  swing_plus_one: Few,
+  ticks_after_swing: Few,
+  steps_per_bar: Few,
+) {
+  swing_ticks = swing_plus_one - 1
+  ticks_per_step = swing_ticks + ticks_after_swing
+  drums = [0, 1, 2].map(at => Drum { name: "drum {at}", steps: steps[at] })
+  var machine = Machine { drums, ticks_per_step, swing_ticks }
+  var song = Song(Grid(ticks_per_step, swing_ticks, steps_per_bar))
+  for part in parts {
+    patterns = [0, 1, 2].filter(at => part.plays[at]).map(at => Pattern(drums[at].name, steps[at]))
+    length: Length = if part.bars is some(bars) { :bars(bars) } else { :until_realigned }
+    if patterns.is_empty() and part.bars is none {
+      expect song.add("part", patterns, length) fails :nothing_to_realign
+      continue
+    }
+
+    song.add("part", patterns, length)
+    added = song.sections[song.sections.size - 1]
+    expect added.start_tick() == machine.tick
+    expect added.events() == machine.play(part, steps_per_bar)
+    expect added.end_tick() == machine.tick
+  }
+}
