@@ -1,0 +1,123 @@
+// What a listener can rely on, said in terms of the events that come out and not of how they're
+// made. This file is only here for its proofs.
+
+import ./polymeter { Event, Pattern, Section }
+import ./src/event { are_ascending }
+import ./src/section { events_before, step_events }
+
+// Events are in ascending tick order, inside their section, and none is played twice.
+pub proof fn events_are_in_order(section: Section) {
+  spec events = section.events()
+
+  claim are_ascending(events) and are_distinct(events)
+  claim every event in events { section.start_tick() <= event.tick < section.end_tick() }
+
+  ordered_before(section, section.end_step)
+}
+
+// Every event comes from one of the section's patterns.
+pub proof fn nothing_else_plays(section: Section, event: Event) {
+  claim if section.events().has(event) {
+    any pattern in section.patterns { pattern.name == event.pattern }
+  }
+
+  found_on_its_step(section, section.end_step, event)
+}
+
+// A pattern has a loop boundary on each multiple of its length in ticks, and nowhere else.
+pub proof fn loops_are_aligned(section: Section, pattern: Pattern, tick: Int) {
+  require section.patterns.has(pattern)
+
+  spec loop_ticks = pattern.steps.size * section.grid.ticks_per_step
+  spec event = Event { tick, kind: :loop_start, pattern: pattern.name }
+
+  claim section.events().has(event)
+    == (section.start_tick() <= tick < section.end_tick() and tick % loop_ticks == 0)
+
+  found_on_its_step(section, section.end_step, event)
+  if tick >= 0 {
+    whole_loops(tick, section.grid.ticks_per_step, pattern.steps.size)
+  }
+}
+
+// A pattern sounds during a step exactly if it has a hit there. That's on the step's first tick,
+// unless the step is off-beat, and then it's late by the swing.
+pub proof fn hits_stay_in_their_steps(section: Section, pattern: Pattern, step: Int, delay: Int) {
+  require section.patterns.has(pattern), section.start_step <= step < section.end_step
+  require 0 <= delay < section.grid.ticks_per_step
+
+  spec tick = step * section.grid.ticks_per_step + delay
+  spec event = Event { tick, kind: :hit, pattern: pattern.name }
+
+  claim section.events().has(event)
+    == (pattern.steps[step % pattern.steps.size]
+      and delay == if step % 2 == 1 { section.grid.swing_ticks } else { 0 })
+
+  index_splits(step, delay, section.grid.ticks_per_step)
+  found_on_its_step(section, section.end_step, event)
+}
+
+spec fn are_distinct(events: [Event]) -> Bool {
+  every i in 0..events.size {
+    every j in 0..i { events[j] != events[i] }
+  }
+}
+
+proof fn step_is_ordered(section: Section, step: Int) {
+  require section.start_step <= step < section.end_step
+
+  spec events = step_events(section, step)
+  spec size = section.grid.ticks_per_step
+
+  claim are_ascending(events) and are_distinct(events)
+  claim every event in events { step * size <= event.tick < (step + 1) * size }
+}
+
+proof fn ordered_before(section: Section, end: Int) {
+  require section.start_step <= end <= section.end_step
+  decreases end
+
+  spec events = events_before(section, end)
+  spec size = section.grid.ticks_per_step
+
+  claim are_ascending(events) and are_distinct(events)
+  claim every event in events { section.start_step * size <= event.tick < end * size }
+
+  if end > section.start_step {
+    ordered_before(section, end - 1)
+    step_is_ordered(section, end - 1)
+  }
+}
+
+proof fn found_on_its_step(section: Section, end: Int, event: Event) {
+  require section.start_step <= end <= section.end_step
+  decreases end
+
+  spec size = section.grid.ticks_per_step
+
+  claim events_before(section, end).has(event)
+    == (section.start_step * size <= event.tick < end * size
+      and step_events(section, event.tick / size).has(event))
+
+  if end > section.start_step {
+    found_on_its_step(section, end - 1, event)
+    step_is_ordered(section, end - 1)
+    if (end - 1) * size <= event.tick < end * size {
+      division_is_unique(event.tick, size, end - 1, event.tick - (end - 1) * size)
+    }
+  }
+}
+
+proof fn whole_loops(tick: Int, ticks_per_step: Int, steps: Int) {
+  require tick >= 0, ticks_per_step >= 1, steps >= 1
+  claim (tick % (steps * ticks_per_step) == 0)
+    == (tick % ticks_per_step == 0 and tick / ticks_per_step % steps == 0)
+
+  step = tick / ticks_per_step
+  division_is_unique(
+    tick,
+    steps * ticks_per_step,
+    step / steps,
+    step % steps * ticks_per_step + tick % ticks_per_step,
+  )
+}
