@@ -6,11 +6,14 @@ pub module
 must be proved
 must only panic explicitly
 
+import grants
+import io
 import ./src/event
 import ./src/grid
 import ./src/name { is_name }
 import ./src/pattern
 import ./src/section
+import ./src/writing
 
 pub type Grid = grid.Grid
 pub type GridError = grid.GridError
@@ -63,3 +66,16 @@ pub fn Song.add(edit self, name: Str, patterns: [Pattern], length: Length) fails
 
   @sections.push(section.plan(name, @grid, patterns, length, @end_step()))
 }
+
+// Saves each section in a file of its own, which is named for its place in the song. Each file is
+// replaced whole or not at all. The folder is created if it's missing.
+pub fn Song.write(self, folder: grants.Writable) fails io.Error uses files {
+  folder.make_folders(".")
+  for index, each in @sections {
+    folder.save_with(file_name(index), add => { _ = writing.write(each, add) })
+  }
+}
+
+// The file for `song.sections[index]`, so the first is section-001.drums. A section's own name is
+// left out, since it could hold a slash, or be used twice.
+pub fn file_name(index: Size) -> Text { "section-{(index + 1).zero_pad(3)}.drums" }

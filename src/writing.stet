@@ -1,0 +1,86 @@
+// Writes a section in the package's text format. Each line is a keyword, a space and a value:
+//
+//     polymeter 1
+//     section verse
+//     ticks-per-step 24
+//     start 384
+//     loop 384 kick
+//     hit 384 kick
+//     end 768
+
+import ./event { Event }
+import ./section { Section, events_before }
+
+pub spec fn file_bytes(section: Section) -> [u8] {
+  head_bytes(section)
+    + events_before(section, section.end_step).flat_map(event_bytes)
+    + end_bytes(section)
+}
+
+pub spec fn head_bytes(section: Section) -> [u8] {
+  line_bytes("polymeter", "1")
+    + line_bytes("section", section.name)
+    + line_bytes("ticks-per-step", signed_decimal(section.grid.ticks_per_step))
+    + line_bytes("start", signed_decimal(section.start_step * section.grid.ticks_per_step))
+}
+
+pub spec fn event_bytes(event: Event) -> [u8] {
+  value = signed_decimal(event.tick) + " " + event.pattern
+  match event.kind {
+    :loop_start => line_bytes("loop", value)
+    :hit => line_bytes("hit", value)
+  }
+}
+
+pub spec fn end_bytes(section: Section) -> [u8] {
+  line_bytes("end", signed_decimal(section.end_step * section.grid.ticks_per_step))
+}
+
+pub spec fn line_bytes(keyword: [u8], value: [u8]) -> [u8] { keyword + " " + value + "\n" }
+
+// Passes the file's contents to `add` a step at a time. A few patterns can take millions of steps
+// to realign, so the whole file is never held in memory. The result is all that was passed, for
+// proofs.
+pub fn write<E>(section: Section, add: fn([u8]) fails E) -> ProofOnly<List<u8>> fails E {
+  claim if succeeds { result == file_bytes(section) }
+
+  var sent: ProofOnly<List<u8>> = proof_only([])
+  send(head_lines(section), edit sent, add)
+  for step in section.start_step..section.end_step {
+    invariant sent == head_bytes(section) + events_before(section, step).flat_map(event_bytes)
+
+    send(event_lines(section.events_at(step)), edit sent, add)
+  }
+
+  send("end {section.end_tick()}\n", edit sent, add)
+  sent
+}
+
+// A claim can't name the calls of a closure, so they all go through here, and `sent` records them.
+fn send<E>(text: Str, edit sent: ProofOnly<List<u8>>, add: fn([u8]) fails E) fails E {
+  add(text)
+  sent = proof_only(sent + text.bytes)
+}
+
+fn head_lines(section: Section) -> Text {
+  claim result == head_bytes(section)
+
+  "polymeter 1\nsection {section.name}\n"
+    + "ticks-per-step {section.grid.ticks_per_step}\nstart {section.start_tick()}\n"
+}
+
+fn event_lines(events: [Event]) -> Text {
+  claim result == events.flat_map(event_bytes)
+
+  var lines = ""
+  for at, event in events {
+    invariant lines == events[..at].flat_map(event_bytes)
+
+    match event.kind {
+      :loop_start => lines.add("loop {event.tick} {event.pattern}\n")
+      :hit => lines.add("hit {event.tick} {event.pattern}\n")
+    }
+  }
+
+  lines
+}
