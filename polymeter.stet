@@ -12,6 +12,7 @@ import ./src/event
 import ./src/grid
 import ./src/name { is_name }
 import ./src/pattern
+import ./src/reading
 import ./src/section
 import ./src/writing
 
@@ -25,6 +26,9 @@ pub type Section = section.Section
 pub type SectionError = section.SectionError
 pub type Event = event.Event
 pub type EventKind = event.EventKind
+pub type Clip = reading.Clip
+pub type FormatError = reading.FormatError
+pub type FormatProblem = reading.FormatProblem
 
 // A chain of sections on one grid. The patterns follow the song's clock, so one that's in two
 // sections plays straight across the join.
@@ -79,3 +83,9 @@ pub fn Song.write(self, folder: grants.Writable) fails io.Error uses files {
 // The file for `song.sections[index]`, so the first is section-001.drums. A section's own name is
 // left out, since it could hold a slash, or be used twice.
 pub fn file_name(index: Size) -> Text { "section-{(index + 1).zero_pad(3)}.drums" }
+
+// Reads back the file that was written for `song.sections[index]`.
+pub fn read_section(folder: grants.Readable, index: Size) -> Clip fails io.Error | FormatError
+    uses files.read {
+  reading.parse(folder.read(file_name(index)))
+}

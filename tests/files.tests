@@ -1,6 +1,6 @@
 import grants { fake_folder }
 import io
-import polymeter { Grid, Pattern, Song }
+import polymeter { Clip, Grid, Name, Pattern, Song, read_section }
 import system { FakeDisk }
 
 with Fs, Disk, FileInfo, FileControl = FakeDisk.new()
@@ -49,4 +49,30 @@ test "the folder's size limit stops an endless section, and keeps the old file" 
   }
 
   expect Fs.files == before
+}
+
+fn expect_reads_back(song: Song) {
+  for index, section in song.sections {
+    expect read_section(fake_folder().readable, index) == Clip {
+      name: section.name,
+      ticks_per_step: song.grid.ticks_per_step,
+      start_tick: section.start_tick(),
+      end_tick: section.end_tick(),
+      events: section.events(),
+    }
+  }
+}
+
+test "any name reads back" (name: Name) {
+  var song = Song(Grid(3, swing_ticks: 2))
+  song.add(name, [Pattern.parse(name, "xx.")], :bars(1))
+  song.add(" end 7 ", [Pattern.parse(" 12 hit ", ".x")], :until_realigned)
+  song.add("rest", [], :bars(1))
+  song.write(fake_folder())
+  expect_reads_back(song)
+}
+
+test "a section that was never written is missing" {
+  song_of(["intro"]).write(fake_folder())
+  expect read_section(fake_folder().readable, 1) fails io.Error { reason: :missing, .. }
 }

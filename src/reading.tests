@@ -1,0 +1,54 @@
+const sample = "polymeter 1\nsection verse 1\nticks-per-step 24\nstart 96\n"
+  + "loop 96 kick\nhit 96 kick\nhit 128 hi-hat é\nend 192\n"
+
+fn problem_with(bytes: [u8]) -> (Int, FormatProblem)? {
+  _ = parse(bytes) catch e { return (e.line_number, e.problem) }
+  none
+}
+
+fn problem_after(part: Str, replacement: Str) -> (Int, FormatProblem)? {
+  problem_with(sample.replace(part, replacement))
+}
+
+test "a file is read with either kind of line break" {
+  expect parse(sample.replace("\n", each("\n", "\r\n"))) == Clip {
+    name: "verse 1",
+    ticks_per_step: 24,
+    start_tick: 96,
+    end_tick: 192,
+    events: [
+      Event { tick: 96, kind: :loop_start, pattern: "kick" },
+      Event { tick: 96, kind: :hit, pattern: "kick" },
+      Event { tick: 128, kind: :hit, pattern: "hi-hat é" },
+    ],
+  }
+}
+
+test "a file that's cut short anywhere is refused" {
+  for size in 0..sample.size {
+    expect parse(sample.bytes[..size]) fails FormatError { problem: :cut_short, .. }
+  }
+}
+
+test "ticks have to ascend, and stay inside the section" {
+  expect problem_after("loop 96", "loop 95") == (5, :out_of_order)
+  expect problem_after("hit 96", "hit 129") == (7, :out_of_order)
+  expect problem_after("end 192", "end 128") == (8, :out_of_order)
+  expect problem_after("end 192", "end 129") is none
+}
+
+test "a damaged line is reported by its number" {
+  expect problem_after("polymeter 1", "polymeter 2") == (1, :unknown_version)
+  expect problem_after("section", "chapter") == (2, :unexpected_line)
+  expect problem_after("verse 1", "") == (2, :bad_name)
+  expect problem_after("step 24", "step 0") == (3, :bad_number)
+  expect problem_after("start 96", "start -1") == (4, :bad_number)
+  expect problem_after("loop 96", "loops 96") == (5, :unexpected_line)
+  expect problem_after("hit 96 kick", "hit 96") == (6, :bad_name)
+  expect problem_after("128", each("12.8", "", "9223372036854775808")) == (7, :bad_number)
+  expect problem_with(sample.bytes.replace("é", [0xff])) == (7, :bad_name)
+  expect problem_with(sample + "hit 200 kick\n") == (9, :unexpected_line)
+}
+
+expect "{FormatError { line_number: 3, problem: :bad_number }}"
+  == "line 3: a number is malformed or out of range"
