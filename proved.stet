@@ -3,6 +3,7 @@
 
 import ./polymeter { Event, Pattern, Section }
 import ./src/event { are_ascending }
+import ./src/ordering { are_distinct, ordered_before, step_is_ordered }
 import ./src/section { events_before, step_events }
 
 // Events are in ascending tick order, inside their section, and none is played twice.
@@ -55,38 +56,6 @@ pub proof fn hits_stay_in_their_steps(section: Section, pattern: Pattern, step: 
 
   index_splits(step, delay, section.grid.ticks_per_step)
   found_on_its_step(section, section.end_step, event)
-}
-
-spec fn are_distinct(events: [Event]) -> Bool {
-  every i in 0..events.size {
-    every j in 0..i { events[j] != events[i] }
-  }
-}
-
-proof fn step_is_ordered(section: Section, step: Int) {
-  require section.start_step <= step < section.end_step
-
-  spec events = step_events(section, step)
-  spec size = section.grid.ticks_per_step
-
-  claim are_ascending(events) and are_distinct(events)
-  claim every event in events { step * size <= event.tick < (step + 1) * size }
-}
-
-proof fn ordered_before(section: Section, end: Int) {
-  require section.start_step <= end <= section.end_step
-  decreases end
-
-  spec events = events_before(section, end)
-  spec size = section.grid.ticks_per_step
-
-  claim are_ascending(events) and are_distinct(events)
-  claim every event in events { section.start_step * size <= event.tick < end * size }
-
-  if end > section.start_step {
-    ordered_before(section, end - 1)
-    step_is_ordered(section, end - 1)
-  }
 }
 
 proof fn found_on_its_step(section: Section, end: Int, event: Event) {

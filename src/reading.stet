@@ -1,7 +1,11 @@
-// Reads the format that writing.stet describes.
+// Reads the format that writing.stet describes. The reader of each part claims that if the writer's
+// bytes for a value come next, it returns that value and moves past them.
 
 import ./event { Event, EventKind, are_ascending }
 import ./name { Name }
+import ./ordering { ordered_before }
+import ./section { Section, events_before }
+import ./writing { end_bytes, event_bytes, event_value, file_bytes, head_bytes, line_bytes }
 
 // What a section file holds. `end_tick` is the first tick after the section.
 pub data Clip {
@@ -28,10 +32,22 @@ FormatError is Shown {
   fn text(self) -> Text { "line {@line_number}: {@problem.message}" }
 }
 
+pub spec fn Clip.is_copy_of(self, section: Section) -> Bool {
+  @name == section.name
+    and @ticks_per_step == section.grid.ticks_per_step
+    and @start_tick == section.start_step * @ticks_per_step
+    and @end_tick == section.end_step * @ticks_per_step
+    and @events == events_before(section, section.end_step)
+}
+
 // The part of a file that hasn't been read, and the number of the last line that has.
 type Input { rest: [u8], line_number: Int = 0 }
 
 pub fn parse(bytes: [u8]) -> Clip fails FormatError {
+  claim every section: Section {
+    if bytes == file_bytes(section) { succeeds and result.is_copy_of(section) }
+  }
+
   // Even a file that someone has edited can't give events that are out of order.
   claim if succeeds {
     are_ascending(result.events)
@@ -39,22 +55,61 @@ pub fn parse(bytes: [u8]) -> Clip fails FormatError {
   }
 
   var input = Input { rest: bytes }
-  if input.value_of("polymeter") != "1" { input.reject(:unknown_version) }
-  name = input.name_of("section")
-  ticks_per_step = input.number_of("ticks-per-step", least: 1)
-  start_tick = input.number_of("start", least: 0)
+  (name, ticks_per_step, start_tick) = input.head()
+  prove every section: Section {
+    if bytes == file_bytes(section) {
+      start_tick == section.start_step * section.grid.ticks_per_step
+        and input.rest
+          == events_before(section, section.end_step).flat_map(event_bytes) + end_bytes(section)
+        and are_next(input.rest, events_before(section, section.end_step), start_tick)
+        and events_before(section, section.end_step).size <= bytes.size
+    }
+  } by {
+    ordered_before(section, section.end_step)
+    no_line_is_empty(events_before(section, section.end_step))
+  }
+
   events = input.events(start_tick)
   end_tick = input.number_of("end", least: 0)
   if end_tick <= (events.last()?.tick else start_tick) { input.reject(:out_of_order) }
   if not input.rest.is_empty() {
-    fail FormatError { line_number: input.line_number + 1, problem: :unexpected_line }
+    input.line_number += 1
+    input.reject(:unexpected_line)
   }
 
   Clip { name, ticks_per_step, start_tick, end_tick, events }
 }
 
+// Reads the lines before the events, and returns the name, the ticks per step and the start tick.
+fn Input.head(edit self) -> (Name, Int, Int) fails FormatError {
+  claim every section: Section {
+    if (old @rest).starts_with(head_bytes(section)) {
+      succeeds
+        and result == (section.name, section.grid.ticks_per_step, section.start_tick())
+        and old @rest == head_bytes(section) + @rest
+    }
+  }
+
+  if @value_of("polymeter") != "1" { @reject(:unknown_version) }
+  name = @name_of("section")
+  ticks_per_step = @number_of("ticks-per-step", least: 1)
+  (name, ticks_per_step, @number_of("start", least: 0))
+}
+
+spec fn are_next(rest: [u8], events: [Event], start_tick: Int) -> Bool {
+  rest.starts_with(events.flat_map(event_bytes) + "end ")
+    and are_ascending(events)
+    and every event in events { event.tick >= start_tick >= 0 }
+}
+
 // Reads events up to the end line.
 fn Input.events(edit self, start_tick: Int) -> List<Event> fails FormatError {
+  claim every written: List<Event> {
+    if are_next(old @rest, written, start_tick) {
+      succeeds and result == written and old @rest == written.flat_map(event_bytes) + @rest
+    }
+  }
+
   claim if succeeds {
     are_ascending(result) and every event in result { event.tick >= start_tick }
   }
@@ -63,37 +118,93 @@ fn Input.events(edit self, start_tick: Int) -> List<Event> fails FormatError {
   while not @rest.starts_with("end ") {
     decreases @rest.size
     invariant are_ascending(events) and every event in events { event.tick >= start_tick }
+    invariant every written: List<Event> {
+      if are_next(old @rest, written, start_tick) {
+        events.size <= written.size
+          and events == written[..events.size]
+          and old @rest == events.flat_map(event_bytes) + @rest
+      }
+    }
+
+    prove every written: List<Event> {
+      if are_next(old @rest, written, start_tick) {
+        events.size < written.size and @rest.starts_with(event_bytes(written[events.size]))
+      }
+    } by {
+      if are_next(old @rest, written, start_tick) {
+        what_follows(written, events.size, old @rest, @rest)
+      }
+    }
 
     event = @event()
     if event.tick < (events.last()?.tick else start_tick) { @reject(:out_of_order) }
     events.push(event)
   }
 
+  prove every written: List<Event> {
+    if are_next(old @rest, written, start_tick) { events.size == written.size }
+  } by {
+    if are_next(old @rest, written, start_tick) {
+      what_follows(written, events.size, old @rest, @rest)
+    }
+  }
+
   events
 }
 
 fn Input.event(edit self) -> Event fails FormatError {
-  is_hit = @rest.starts_with("hit ")
-  (digits, name) = @value_of(if is_hit { "hit" } else { "loop" }).cut(' ')
-  Event {
-    tick: @to_number(digits, least: 0),
-    kind: if is_hit { :hit } else { :loop_start },
-    pattern: @to_name(name else @reject(:bad_name)),
+  claim every event: Event {
+    if event.tick >= 0 and (old @rest).starts_with(event_bytes(event)) {
+      succeeds and result == event and old @rest == event_bytes(event) + @rest
+    }
+  }
+
+  if @rest.starts_with("hit ") {
+    value = @value_of("hit")
+    @to_event(:hit, value)
+  } else {
+    value = @value_of("loop")
+    @to_event(:loop_start, value)
   }
 }
 
 fn Input.number_of(edit self, keyword: Str, least: Int) -> Int fails FormatError {
+  require not keyword.has('\n')
+  claim every number: Int {
+    if number >= least and (old @rest).starts_with(line_bytes(keyword, signed_decimal(number))) {
+      succeeds
+        and result == number
+        and old @rest == line_bytes(keyword, signed_decimal(number)) + @rest
+    }
+  }
+
   value = @value_of(keyword)
   @to_number(value, least)
 }
 
 fn Input.name_of(edit self, keyword: Str) -> Name fails FormatError {
+  require not keyword.has('\n')
+  claim every name: Name {
+    if (old @rest).starts_with(line_bytes(keyword, name)) {
+      succeeds and result == name and old @rest == line_bytes(keyword, name) + @rest
+    }
+  }
+
   value = @value_of(keyword)
   @to_name(value)
 }
 
 // Reads a line that has to begin with this keyword, and returns what follows the space.
 fn Input.value_of(edit self, keyword: Str) -> [u8] fails FormatError {
+  require not keyword.has('\n')
+  claim every value: List<u8> {
+    if not value.has('\n')
+        and not value.has('\r')
+        and (old @rest).starts_with(line_bytes(keyword, value)) {
+      succeeds and result == value and old @rest == line_bytes(keyword, value) + @rest
+    }
+  }
+
   @line_number += 1
   (line, rest) = @rest.cut('\n')
 
@@ -101,6 +212,21 @@ fn Input.value_of(edit self, keyword: Str) -> [u8] fails FormatError {
   @rest = rest else @reject(:cut_short)
   value = line.strip_prefix(keyword)?.strip_prefix(" ") else @reject(:unexpected_line)
   value.strip_suffix("\r") else value
+}
+
+fn Input.to_event(self, kind: EventKind, value: [u8]) -> Event fails FormatError {
+  claim every event: Event {
+    if event.tick >= 0 and event.kind == kind and value == event_value(event) {
+      succeeds and result == event
+    }
+  }
+
+  (digits, name) = value.cut(' ')
+  Event {
+    tick: @to_number(digits, least: 0),
+    kind,
+    pattern: @to_name(name else @reject(:bad_name)),
+  }
 }
 
 fn Input.to_number(self, digits: [u8], least: Int) -> Int fails FormatError {
@@ -116,4 +242,21 @@ fn Input.to_name(self, bytes: [u8]) -> Name fails FormatError {
 
 fn Input.reject(self, problem: FormatProblem) -> never fails FormatError {
   fail FormatError { line_number: @line_number, problem }
+}
+
+// After some of the events' lines comes the next one's, or else the end line.
+proof fn what_follows(events: [Event], done: Int, whole: [u8], rest: [u8]) {
+  require 0 <= done <= events.size
+  require whole.starts_with(events.flat_map(event_bytes) + "end ")
+  require whole == events[..done].flat_map(event_bytes) + rest
+  claim rest.starts_with("end ") == (done == events.size)
+  claim if done < events.size { rest.starts_with(event_bytes(events[done])) }
+
+  prove events == events[..done] + events[done..]
+  prove rest.starts_with(events[done..].flat_map(event_bytes) + "end ")
+}
+
+// So a file's events are few enough to fit in a List.
+proof fn no_line_is_empty(events: [Event]) {
+  claim events.size <= events.flat_map(event_bytes).size
 }

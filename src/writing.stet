@@ -25,12 +25,13 @@ pub spec fn head_bytes(section: Section) -> [u8] {
 }
 
 pub spec fn event_bytes(event: Event) -> [u8] {
-  value = signed_decimal(event.tick) + " " + event.pattern
   match event.kind {
-    :loop_start => line_bytes("loop", value)
-    :hit => line_bytes("hit", value)
+    :loop_start => line_bytes("loop", event_value(event))
+    :hit => line_bytes("hit", event_value(event))
   }
 }
+
+pub spec fn event_value(event: Event) -> [u8] { signed_decimal(event.tick) + " " + event.pattern }
 
 pub spec fn end_bytes(section: Section) -> [u8] {
   line_bytes("end", signed_decimal(section.end_step * section.grid.ticks_per_step))
