@@ -71,18 +71,38 @@ pub fn Song.add(edit self, name: Str, patterns: [Pattern], length: Length) fails
   @sections.push(section.plan(name, @grid, patterns, length, @end_step()))
 }
 
-// Saves each section in a file of its own, which is named for its place in the song. Each file is
-// replaced whole or not at all. The folder is created if it's missing.
+// Saves each section in a file of its own, in place of any song that the folder held. The folder is
+// created if it's missing. Each file is replaced whole or not at all, but a failure can leave some
+// files from each song, so write it again before using them.
 pub fn Song.write(self, folder: grants.Writable) fails io.Error uses files {
+  // The only files that are removed are an earlier song's extra sections.
+  claim before grants.Writable.remove(_, removed, _) {
+    index_of_file(removed) is some(index) and index >= @sections.size
+  }
+
   folder.make_folders(".")
   for index, each in @sections {
     folder.save_with(file_name(index), add => { _ = writing.write(each, add) })
+  }
+
+  for found in folder.readable.list_names(".") {
+    if index_of_file(found) is some(index) and index >= @sections.size { folder.remove(found) }
   }
 }
 
 // The file for `song.sections[index]`, so the first is section-001.drums. A section's own name is
 // left out, since it could hold a slash, or be used twice.
 pub fn file_name(index: Size) -> Text { "section-{(index + 1).zero_pad(3)}.drums" }
+
+// Undoes `file_name`. It's none for any other file, even one such as section-1.drums.
+fn index_of_file(found: Str) -> Size? {
+  claim if result is some(index) { found == file_name(index) }
+
+  number = try found.strip_prefix("section-")?.strip_suffix(".drums")?.to_int()
+  if number < 1 { return none }
+  index = try Size.of(number - 1)
+  if found == file_name(index) { index } else { none }
+}
 
 // Reads back the file that was written for `song.sections[index]`.
 pub fn read_section(folder: grants.Readable, index: Size) -> Clip fails io.Error | FormatError

@@ -1,7 +1,9 @@
 import grants { fake_folder }
 import io
 import polymeter { Clip, Grid, Name, Pattern, Song, read_section }
+import sim
 import system { FakeDisk }
+import tasks
 
 with Fs, Disk, FileInfo, FileControl = FakeDisk.new()
 
@@ -75,4 +77,54 @@ test "any name reads back" (name: Name) {
 test "a section that was never written is missing" {
   song_of(["intro"]).write(fake_folder())
   expect read_section(fake_folder().readable, 1) fails io.Error { reason: :missing, .. }
+}
+
+test "a shorter song leaves no old sections behind, and other files alone" {
+  others: List<Text> = [
+    "notes.txt", "section-000.drums", "section-003.drums.bak", "section-3.drums",
+  ]
+  for other in others { Fs.files[other] = [] }
+  song_of(List<Str>.filled(1001, "old")).write(fake_folder())
+  expect Fs.files.has("section-1001.drums")
+
+  song = song_of(["intro", "outro"])
+  song.write(fake_folder())
+  expect file_names() == (others + ["section-001.drums", "section-002.drums"]).sorted()
+  expect_reads_back(song)
+}
+
+// The events don't depend on the sections' names, so each file has the same ones in either song.
+fn expect_whole_files(song: Song, other: Song) {
+  for index, section in song.sections {
+    clip = read_section(fake_folder().readable, index)
+    expect clip.name == section.name or clip.name == other.sections[index].name
+    expect clip.events == section.events()
+  }
+}
+
+test "a crash or a failing disk leaves every file whole, and a success is never partial" {
+  earlier = song_of(["a", "b", "c"])
+  earlier.write(fake_folder())
+  song = song_of(["intro", "outro"])
+  is_written = simulate(() => sim.with_crashes(() => {
+    song.write(fake_folder()) catch _ { return false }
+    true
+  }))
+
+  Disk.restart(Sim.below(9))
+  expect_whole_files(song, earlier)
+  if is_written {
+    expect_reads_back(song)
+    expect not Fs.files.has("section-003.drums")
+  }
+}
+
+test "two writers at once never mix their lines in a file" {
+  songs = [song_of(["a", "b"]), song_of(["intro", "outro"])]
+  songs[0].write(fake_folder())
+  simulate(() => {
+    _ = tasks.map(songs, song => song.write(fake_folder()) catch _ {})
+  })
+
+  expect_whole_files(songs[0], songs[1])
 }
