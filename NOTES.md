@@ -12,3 +12,13 @@
 5. The events in a file are in ascending tick order.
 6. A file reads back as exactly the events that were written.
 7. Nothing is written outside the folder that I granted.
+
+## Other rules
+- A name can be any text that isn't empty and has no line break. Sections may share a name, but the patterns in one section may not.
+- A section with no patterns is a rest, and has to be measured in bars.
+- A section that plays until it realigns needn't end on a bar line or an on-beat step. The next one's bars are counted from where it ended.
+- Within a step, the boundaries come before the hits, each in the order that the patterns were given.
+- `Pattern.parse` also takes a capital X as a hit, and refuses anything but that, x and a dot.
+- Each file is replaced whole, but the song isn't. After a write fails, the folder may hold sections from both songs until it's written again.
+- The folder is created if it's missing. Writing a song with no sections removes every section file.
+- The reader accepts CR LF. It refuses a file that's cut short, that goes on after its end line, or whose ticks go backward or leave the section, and says on which line.

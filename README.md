@@ -1,2 +1,75 @@
 # polymeter
-A Stet package that plays drum patterns of different lengths against each other, chains them into a song, and writes each section to a text file.
+A Stet package that plays drum patterns of different lengths against each other, chains them into a song, and writes each section to a text file. A 7-step hi-hat over a 4-step kick and a 5-step clave drifts apart, and lines up again after 140 steps:
+
+    kick   X...X...X...X...X...X...X...X...X...
+    clave  X..x.X..x.X..x.X..x.X..x.X..x.X..x.X
+    hi-hat X.xx.x.X.xx.x.X.xx.x.X.xx.x.X.xx.x.X
+
+`stet run demo/main.stet` writes a song like that to tmp/song, reads it back and draws it.
+
+## Using it
+Add it to your program with `stet add PATH/TO/THIS/FOLDER drums/polymeter`. In your package.stet, put `may use files` below the package's entry, and `may edit song` in your `limits` block.
+
+```stet
+import drums/polymeter { Grid, Pattern, Song }
+import grants
+
+fn main() {
+  kick = Pattern.parse("kick", "x...")
+  clave = Pattern.parse("clave", "x..x.")
+  hat = Pattern.parse("hi-hat", "x.xx.x.")
+
+  var song = Song(Grid(ticks_per_step: 24, swing_ticks: 8))
+  song.add("drift", [kick, clave, hat], :until_realigned)
+  song.add("breakdown", [clave, hat], :bars(2))
+
+  // A few long patterns can take billions of steps to realign, so limit the size of a file.
+  folder = grants.writable("song").with_max_file_size(100_000_000)
+  song.write(folder)
+
+  clip = polymeter.read_section(folder.readable, 1)
+  Console.print("{clip.name} starts at tick {clip.start_tick}")  // breakdown starts at tick 3360
+}
+```
+
+| Call | What it does |
+|-|-|
+| `Grid(ticks_per_step, swing_ticks = 0, steps_per_bar = 16)` | Sets the song's timing. At 96 ticks to the quarter note, a sixteenth-note step is 24. Swing has to be less than a step. |
+| `Pattern.parse(name, "x..x.")`, `Pattern(name, [true, false])` | Makes a pattern of hits and rests. |
+| `song.add(name, patterns, length)` | Adds a section that lasts `:bars(n)`, or `:until_realigned`. |
+| `song.sections[i].events()` | Returns all of a section's events. Its `start_step` and `end_step` tell you its length first. |
+| `song.sections[i].events_at(step)` | Returns one step's events, for live playback. It panics unless the step is in the section. |
+| `song.write(folder)` | Saves the sections as section-001.drums, section-002.drums and so on, and removes any higher-numbered ones. |
+| `read_section(folder.readable, i)` | Reads back the file for `song.sections[i]`, which `file_name(i)` names. |
+
+Steps and ticks count from 0 at the start of the song, and every pattern follows that clock. A new section doesn't restart its patterns, and `:until_realigned` plays to the next step on which they all begin a loop. The off-beat steps are the song's odd ones, so hits on the same step always sound together.
+
+Writing takes time for every step, even a silent one, and holds one step in memory at a time. `events()` and `read_section` hold a whole section.
+
+## The file format
+    polymeter 1
+    section verse 1
+    ticks-per-step 24
+    start 96
+    loop 96 kick
+    hit 96 kick
+    hit 128 open hat
+    loop 144 open hat
+    hit 144 open hat
+    end 192
+
+A file is UTF-8, and every line ends with a line break. `loop` marks where a pattern begins a loop, and is never swung. `hit` is a note, with its swing applied. Each has a tick, and then the pattern's name, which is the rest of the line. `end` is the first tick after the section.
+
+## What's proved
+For every song whose ticks fit in an Int:
+- A pattern has a loop boundary on each multiple of its length in ticks that falls in its section, and nowhere else.
+- Each hit is played once, and nothing else is. An on-beat hit is on the grid. An off-beat one is late by the swing, and comes before the next step.
+- Each section starts where the last one ended, and lasts the bars that were asked for, or until its patterns first realign. A valid section is only refused if it's too long, and a refusal leaves the song as it was.
+- A section's events are in ascending tick order, and the text that's written for them reads back as exactly those events. No file, even an edited one, is read as events that are out of order.
+- `write` only removes section files that are numbered past the end of the song.
+
+These are only tested:
+- That each section's text reaches the right file, and that a file stays whole through a crash, a failing disk or a second writer.
+- That `Pattern.parse` reads its notation correctly, that the format is the one above, and which error each mistake gets.
+
+The tests also compare whole songs with a drum machine that counts ticks one by one. Staying inside the folder is checked at run time by the grant, which is the package's only way to reach files.
