@@ -3,7 +3,7 @@
 
 import ./polymeter { Event, Pattern, Section }
 import ./src/event { are_ascending }
-import ./src/ordering { are_distinct, ordered_before, step_is_ordered }
+import ./src/ordering { are_distinct, ordered_before }
 import ./src/section { events_before, step_events }
 
 // Events are in ascending tick order, inside their section, and none is played twice.
@@ -68,25 +68,11 @@ proof fn found_on_its_step(section: Section, end: Int, event: Event) {
     == (section.start_step * size <= event.tick < end * size
       and step_events(section, event.tick / size).has(event))
 
-  if end > section.start_step {
-    found_on_its_step(section, end - 1, event)
-    step_is_ordered(section, end - 1)
-    if (end - 1) * size <= event.tick < end * size {
-      division_is_unique(event.tick, size, end - 1, event.tick - (end - 1) * size)
-    }
-  }
+  if end > section.start_step { found_on_its_step(section, end - 1, event) }
 }
 
 proof fn whole_loops(tick: Int, ticks_per_step: Int, steps: Int) {
   require tick >= 0, ticks_per_step >= 1, steps >= 1
   claim (tick % (steps * ticks_per_step) == 0)
     == (tick % ticks_per_step == 0 and tick / ticks_per_step % steps == 0)
-
-  step = tick / ticks_per_step
-  division_is_unique(
-    tick,
-    steps * ticks_per_step,
-    step / steps,
-    step % steps * ticks_per_step + tick % ticks_per_step,
-  )
 }

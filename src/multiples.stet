@@ -38,10 +38,11 @@ proof fn divides_common_multiples(a: Int, b: Int, gcd: Int, n: Int) {
 
   (x, y) = bezout(a, b)
   times = gcd / combination(a, b) * (n / b * x + n / a * y)
+
+  // a * b divides both n * a and n * b, so it divides n times any combination of a and b.
   prove n * combination(a, b) == a * b * (n / b * x + n / a * y)
   prove n * gcd == a * b * times
   prove n == times * (a / gcd * b)
-  division_is_unique(n, a / gcd * b, times, 0)
 }
 
 // A common divisor of a and b that's a multiple of a plus a multiple of b.

@@ -9,7 +9,7 @@ pub spec fn are_distinct(events: [Event]) -> Bool {
   }
 }
 
-pub proof fn step_is_ordered(section: Section, step: Int) {
+proof fn step_is_ordered(section: Section, step: Int) {
   require section.start_step <= step < section.end_step
 
   spec events = step_events(section, step)

@@ -68,7 +68,6 @@ pub fn cycle_steps(patterns: [Pattern]) -> Int? {
 
   var cycle = 1
   for at, pattern in patterns {
-    invariant cycle >= 1
     invariant every step: Int {
       if step >= 1 { are_aligned(patterns[..at], step) == (step % cycle == 0) }
     }

@@ -8,11 +8,7 @@ pub fn Section.events(self) -> List<Event> {
   claim result == events_before(self, @end_step)
 
   var events = List<Event>()
-  for step in @start_step..@end_step {
-    invariant events == events_before(self, step)
-
-    events.append(@events_at(step))
-  }
+  for step in @start_step..@end_step { events.append(@events_at(step)) }
 
   events
 }

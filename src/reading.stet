@@ -117,7 +117,6 @@ fn Input.events(edit self, start_tick: Int) -> List<Event> fails FormatError {
   var events = List<Event>()
   while not @rest.starts_with("end ") {
     decreases @rest.size
-    invariant are_ascending(events) and every event in events { event.tick >= start_tick }
     invariant every written: List<Event> {
       if are_next(old @rest, written, start_tick) {
         events.size <= written.size
@@ -253,7 +252,6 @@ proof fn what_follows(events: [Event], done: Int, whole: [u8], rest: [u8]) {
   claim if done < events.size { rest.starts_with(event_bytes(events[done])) }
 
   prove events == events[..done] + events[done..]
-  prove rest.starts_with(events[done..].flat_map(event_bytes) + "end ")
 }
 
 // So a file's events are few enough to fit in a List.

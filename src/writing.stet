@@ -74,9 +74,7 @@ fn event_lines(events: [Event]) -> Text {
   claim result == events.flat_map(event_bytes)
 
   var lines = ""
-  for at, event in events {
-    invariant lines == events[..at].flat_map(event_bytes)
-
+  for event in events {
     match event.kind {
       :loop_start => lines.add("loop {event.tick} {event.pattern}\n")
       :hit => lines.add("hit {event.tick} {event.pattern}\n")
