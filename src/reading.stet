@@ -54,6 +54,11 @@ pub fn parse(bytes: [u8]) -> Clip fails FormatError {
       and every event in result.events { result.start_tick <= event.tick < result.end_tick }
   }
 
+  // Nor can it give a section or a step that takes no time, even if it has no events.
+  claim if succeeds {
+    0 <= result.start_tick < result.end_tick and result.ticks_per_step >= 1
+  }
+
   var input = Input { rest: bytes }
   (name, ticks_per_step, start_tick) = input.head()
   prove every section: Section {

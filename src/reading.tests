@@ -37,6 +37,29 @@ test "ticks have to ascend, and stay inside the section" {
   expect problem_after("end 192", "end 129") is none
 }
 
+fn rest_ending_at(end_tick: Int) -> Text {
+  "polymeter 1\nsection rest\nticks-per-step 1\nstart 96\nend {end_tick}\n"
+}
+
+test "a section with no events still has to end after it starts" {
+  expect problem_with(rest_ending_at(each(0, 50, 95, 96))) == (5, :out_of_order)
+  expect parse(rest_ending_at(97))
+    == Clip { name: "rest", ticks_per_step: 1, start_tick: 96, end_tick: 97, events: [] }
+}
+
+test "a file is read exactly if its ticks ascend inside its section" {
+  start = each(0..4)
+  end = each(0..5)
+  ticks = [each(0..4), each(0..4)][..each(0..3)]
+  lines = ticks.map(tick => "hit {tick} kick\n").join("")
+  file = "polymeter 1\nsection a\nticks-per-step 1\nstart {start}\n{lines}end {end}\n"
+  if start < end and ticks.is_sorted() and ticks.all(tick => start <= tick < end) {
+    expect parse(file).events.map(event => event.tick) == ticks
+  } else {
+    expect parse(file) fails FormatError { problem: :out_of_order, .. }
+  }
+}
+
 test "a damaged line is reported by its number" {
   expect problem_after("polymeter 1", "polymeter 2") == (1, :unknown_version)
   expect problem_after("section", "chapter") == (2, :unexpected_line)
