@@ -8,6 +8,7 @@ must only panic explicitly
 
 import grants
 import io
+import system
 import ./src/event
 import ./src/grid
 import ./src/name { is_name }
@@ -107,5 +108,22 @@ fn index_of_file(found: Str) -> Size? {
 // Reads back the file that was written for `song.sections[index]`.
 pub fn read_section(folder: grants.Readable, index: Size) -> Clip fails io.Error | FormatError
     uses files.read {
+  // It reads that section's file and no other, and the only limit on its size is the grant's.
+  claim never uses files except [grants.Readable.read]
+  claim grants.Readable.read.calls.size == 1
+  claim before grants.Readable.read(_, file, max_bytes) {
+    file == file_name(index) and max_bytes == system.no_limit
+  }
+
+  // If the file holds the text that's written for a section, the result is that section.
+  claim every grants.Readable.read returned bytes {
+    every written: Section {
+      if bytes == writing.file_bytes(written) { succeeds and result.is_copy_of(written) }
+    }
+  }
+
+  // Whatever it holds, the events are in order, inside a section that ends after it starts.
+  claim if succeeds { grants.Readable.read returned _ and result.is_in_order() }
+
   reading.parse(folder.read(file_name(index)))
 }

@@ -40,6 +40,14 @@ pub spec fn Clip.is_copy_of(self, section: Section) -> Bool {
     and @events == events_before(section, section.end_step)
 }
 
+// The section and its steps take some time, and its events ascend inside it.
+pub spec fn Clip.is_in_order(self) -> Bool {
+  0 <= @start_tick < @end_tick
+    and @ticks_per_step >= 1
+    and are_ascending(@events)
+    and every event in @events { @start_tick <= event.tick < @end_tick }
+}
+
 // The part of a file that hasn't been read, and the number of the last line that has.
 type Input { rest: [u8], line_number: Int = 0 }
 
@@ -48,16 +56,8 @@ pub fn parse(bytes: [u8]) -> Clip fails FormatError {
     if bytes == file_bytes(section) { succeeds and result.is_copy_of(section) }
   }
 
-  // Even a file that someone has edited can't give events that are out of order.
-  claim if succeeds {
-    are_ascending(result.events)
-      and every event in result.events { result.start_tick <= event.tick < result.end_tick }
-  }
-
-  // Nor can it give a section or a step that takes no time, even if it has no events.
-  claim if succeeds {
-    0 <= result.start_tick < result.end_tick and result.ticks_per_step >= 1
-  }
+  // Even a file that someone has edited can't give ticks that make no sense.
+  claim if succeeds { result.is_in_order() }
 
   var input = Input { rest: bytes }
   (name, ticks_per_step, start_tick) = input.head()

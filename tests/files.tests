@@ -1,6 +1,6 @@
 import grants { fake_folder }
 import io
-import polymeter { Clip, Grid, Name, Pattern, Song, read_section }
+import polymeter { Clip, FormatError, Grid, Name, Pattern, Song, read_section }
 import sim
 import system { FakeDisk }
 import tasks
@@ -72,6 +72,35 @@ test "any name reads back" (name: Name) {
   song.add("rest", [], :bars(1))
   song.write(fake_folder())
   expect_reads_back(song)
+}
+
+test "each section of a long chain reads back from its own file" {
+  song = song_of(List.filled_by(1001, index => "part {index}").map(name => name[..]))
+  song.write(fake_folder())
+  expect Fs.files.size == 1001
+  expect fake_folder().readable.read_text("section-1001.drums").contains("section part 1000\n")
+  expect_reads_back(song)
+}
+
+test "a section of several megabytes reads back, unless the grant limits it" {
+  var song = Song(Grid(24, swing_ticks: 8))
+  song.add("long", [Pattern.parse("a long name ".repeat(100), "xx.")], :bars(200))
+  song.write(fake_folder())
+  size = fake_folder().readable.read("section-001.drums").size
+  expect size > 3_000_000
+  expect_reads_back(song)
+  expect read_section(fake_folder().with_max_file_size(size).readable, 0) succeeds
+  expect read_section(fake_folder().with_max_file_size(size - 1).readable, 0) fails io.Error {
+    reason: :too_large,
+    ..,
+  }
+}
+
+test "a damaged file is refused, and not read in part" {
+  song_of(["intro"]).write(fake_folder())
+  text = fake_folder().readable.read_text("section-001.drums")
+  fake_folder().save("section-001.drums", text.replace("end 96\n", ""))
+  expect read_section(fake_folder().readable, 0) fails FormatError { problem: :cut_short, .. }
 }
 
 test "a section that was never written is missing" {
