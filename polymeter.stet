@@ -76,19 +76,43 @@ pub fn Song.add(edit self, name: Str, patterns: [Pattern], length: Length) fails
 // created if it's missing. Each file is replaced whole or not at all, but a failure can leave some
 // files from each song, so write it again before using them.
 pub fn Song.write(self, folder: grants.Writable) fails io.Error uses files {
+  claim never uses files except [
+    files.read,
+    grants.Writable.make_folders,
+    save_section,
+    grants.Writable.remove,
+  ]
+
+  // Every section is saved under its own index, and nothing else is saved.
+  claim before save_section(_, index, saved) { @sections.get(index) == saved }
+  claim if succeeds {
+    every at in 0..@sections.size { save_section(index: at) returned _ }
+  }
+
   // The only files that are removed are an earlier song's extra sections.
   claim before grants.Writable.remove(_, removed, _) {
     index_of_file(removed) is some(index) and index >= @sections.size
   }
 
   folder.make_folders(".")
-  for index, each in @sections {
-    folder.save_with(file_name(index), add => { _ = writing.write(each, add) })
-  }
+  for index, each in @sections { save_section(folder, index, each) }
 
   for found in folder.readable.list_names(".") {
     if index_of_file(found) is some(index) and index >= @sections.size { folder.remove(found) }
   }
+}
+
+fn save_section(folder: grants.Writable, index: Size, saved: Section) fails io.Error {
+  // It makes one save, to that section's file, and only succeeds if all of its text was saved.
+  claim never uses files except [grants.Writable.save_with]
+  claim grants.Writable.save_with.calls.size == 1 and writing.write.calls.size <= 1
+  claim before grants.Writable.save_with(_, file, _) { file == file_name(index) }
+  claim if succeeds {
+    grants.Writable.save_with returned _
+      and any writing.write returned text { text == writing.file_bytes(saved) }
+  }
+
+  folder.save_with(file_name(index), add => { _ = writing.write(saved, add) })
 }
 
 // The file for `song.sections[index]`, so the first is section-001.drums. A section's own name is
@@ -98,6 +122,9 @@ pub fn file_name(index: Size) -> Text { "section-{(index + 1).zero_pad(3)}.drums
 // Undoes `file_name`. It's none for any other file, even one such as section-1.drums.
 fn index_of_file(found: Str) -> Size? {
   claim if result is some(index) { found == file_name(index) }
+  claim every index: Size {
+    if found == file_name(index) { result == index }
+  }
 
   number = try found.strip_prefix("section-")?.strip_suffix(".drums")?.to_int()
   if number < 1 { return none }

@@ -1,7 +1,7 @@
 // What a listener can rely on, said in terms of the events that come out and not of how they're
 // made. This file is only here for its proofs.
 
-import ./polymeter { Event, Pattern, Section }
+import ./polymeter { Event, Pattern, Section, file_name }
 import ./src/event { are_ascending }
 import ./src/ordering { are_distinct, ordered_before }
 import ./src/section { events_before, step_events }
@@ -56,6 +56,17 @@ pub proof fn hits_stay_in_their_steps(section: Section, pattern: Pattern, step: 
 
   index_splits(step, delay, section.grid.ticks_per_step)
   found_on_its_step(section, section.end_step, event)
+}
+
+// One section never overwrites another, however long the chain.
+pub proof fn sections_never_share_a_file(index: Size, other: Size) {
+  claim (file_name(index) == file_name(other)) == (index == other)
+}
+
+// A section's file is directly in the folder, so its name can't lead out of it.
+pub proof fn files_are_named_inside_the_folder(index: Size) {
+  claim file_name(index).starts_with("section-")
+  claim not file_name(index).has('/') and not file_name(index).has('\\')
 }
 
 proof fn found_on_its_step(section: Section, end: Int, event: Event) {

@@ -96,6 +96,14 @@ test "a section of several megabytes reads back, unless the grant limits it" {
   }
 }
 
+test "a step with hundreds of patterns, or a very long name, reads back" {
+  var song = Song(Grid(24, swing_ticks: 8, steps_per_bar: 2))
+  song.add("crowd", List.filled_by(300, at => Pattern.parse("drum {at}", "x")), :bars(1))
+  song.add("é".repeat(100_000), [Pattern.parse("ü".repeat(100_000), "x")], :bars(1))
+  song.write(fake_folder())
+  expect_reads_back(song)
+}
+
 test "a damaged file is refused, and not read in part" {
   song_of(["intro"]).write(fake_folder())
   text = fake_folder().readable.read_text("section-001.drums")
