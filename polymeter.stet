@@ -76,12 +76,11 @@ pub fn Song.add(edit self, name: Str, patterns: [Pattern], length: Length) fails
 // created if it's missing. Each file is replaced whole or not at all, but a failure can leave some
 // files from each song, so write it again before using them.
 pub fn Song.write(self, folder: grants.Writable) fails io.Error uses files {
-  claim never uses files except [
-    files.read,
-    grants.Writable.make_folders,
-    save_section,
-    grants.Writable.remove,
-  ]
+  claim never uses files except [grants.Writable.make_folders, save_section, remove_sections]
+
+  // The only folder that it asks for is the granted one.
+  claim before grants.Writable.make_folders(_, made, _) { made == "." }
+  claim if succeeds { grants.Writable.make_folders returned _ }
 
   // Every section is saved under its own index, and nothing else is saved.
   claim before save_section(_, index, saved) { @sections.get(index) == saved }
@@ -89,17 +88,14 @@ pub fn Song.write(self, folder: grants.Writable) fails io.Error uses files {
     every at in 0..@sections.size { save_section(index: at) returned _ }
   }
 
-  // The only files that are removed are an earlier song's extra sections.
-  claim before grants.Writable.remove(_, removed, _) {
-    index_of_file(removed) is some(index) and index >= @sections.size
-  }
+  // Only an earlier song's extra sections are removed, and they are even if this song has none.
+  claim before remove_sections(_, first) { first == @sections.size }
+  claim if succeeds { remove_sections returned _ }
 
   folder.make_folders(".")
   for index, each in @sections { save_section(folder, index, each) }
 
-  for found in folder.readable.list_names(".") {
-    if index_of_file(found) is some(index) and index >= @sections.size { folder.remove(found) }
-  }
+  remove_sections(folder, first: @sections.size)
 }
 
 fn save_section(folder: grants.Writable, index: Size, saved: Section) fails io.Error {
@@ -113,6 +109,34 @@ fn save_section(folder: grants.Writable, index: Size, saved: Section) fails io.E
   }
 
   folder.save_with(file_name(index), add => { _ = writing.write(saved, add) })
+}
+
+// Removes the files for the sections from the index `first` on.
+fn remove_sections(folder: grants.Writable, first: Size) fails io.Error {
+  // No other file is touched.
+  claim never uses files except [grants.Readable.list_names, grants.Writable.remove]
+  claim before grants.Writable.remove(_, removed, _) { is_file_from(first, removed) }
+
+  // None that the folder lists is left.
+  claim before grants.Readable.list_names(_, place) { place == "." }
+  claim if succeeds {
+    last grants.Readable.list_names returned names and every found in names {
+      if is_file_from(first, found) { grants.Writable.remove(name: found) returned _ }
+    }
+  }
+
+  listed = folder.readable.list_names(".")
+  for at, found in listed {
+    invariant every done in listed[..at] {
+      if is_file_from(first, done) { grants.Writable.remove(name: done) returned _ }
+    }
+
+    if index_of_file(found) is some(index) and index >= first { folder.remove(found) }
+  }
+}
+
+spec fn is_file_from(first: Int, found: Str) -> Bool {
+  any index: Size { index >= first and found == file_name(index) }
 }
 
 // The file for `song.sections[index]`, so the first is section-001.drums. A section's own name is

@@ -130,6 +130,22 @@ test "a shorter song leaves no old sections behind, and other files alone" {
   expect_reads_back(song)
 }
 
+test "a song with no sections removes every section file" {
+  song_of(["intro", "outro"]).write(fake_folder())
+  Fs.files["notes.txt"] = copy "keep".bytes
+  song_of([]).write(fake_folder())
+  expect file_names() == ["notes.txt"]
+}
+
+test "old sections are removed even if their numbers have gaps" {
+  for name in ["section-002.drums", "section-007.drums", "section-12345.drums"] {
+    Fs.files[name] = []
+  }
+
+  song_of(["intro"]).write(fake_folder())
+  expect file_names() == ["section-001.drums"]
+}
+
 // The events don't depend on the sections' names, so each file has the same ones in either song.
 fn expect_whole_files(song: Song, other: Song) {
   for index, section in song.sections {
