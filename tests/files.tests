@@ -1,6 +1,6 @@
 import grants { fake_folder }
 import io
-import polymeter { Clip, FormatError, Grid, Name, Pattern, Song, read_section }
+import polymeter { Clip, FormatError, Grid, Name, Pattern, Section, Song, read_section }
 import sim
 import system { FakeDisk }
 import tasks
@@ -53,15 +53,19 @@ test "the folder's size limit stops an endless section, and keeps the old file" 
   expect Fs.files == before
 }
 
+fn clip_of(section: Section) -> Clip {
+  Clip {
+    name: section.name,
+    ticks_per_step: section.grid.ticks_per_step,
+    start_tick: section.start_tick(),
+    end_tick: section.end_tick(),
+    events: section.events(),
+  }
+}
+
 fn expect_reads_back(song: Song) {
   for index, section in song.sections {
-    expect read_section(fake_folder().readable, index) == Clip {
-      name: section.name,
-      ticks_per_step: song.grid.ticks_per_step,
-      start_tick: section.start_tick(),
-      end_tick: section.end_tick(),
-      events: section.events(),
-    }
+    expect read_section(fake_folder().readable, index) == clip_of(section)
   }
 }
 
@@ -146,17 +150,22 @@ test "old sections are removed even if their numbers have gaps" {
   expect file_names() == ["section-001.drums"]
 }
 
-// The events don't depend on the sections' names, so each file has the same ones in either song.
+// This shares no event with `song_of`, so a file that mixed the two would match neither.
+fn other_song_of(names: [Str]) -> Song {
+  var song = Song(Grid(10, swing_ticks: 3, steps_per_bar: 6))
+  for name in names { song.add(name, [Pattern.parse("snare", ".xx")], :bars(1)) }
+  song
+}
+
 fn expect_whole_files(song: Song, other: Song) {
   for index, section in song.sections {
     clip = read_section(fake_folder().readable, index)
-    expect clip.name == section.name or clip.name == other.sections[index].name
-    expect clip.events == section.events()
+    expect clip == clip_of(section) or clip == clip_of(other.sections[index])
   }
 }
 
 test "a crash or a failing disk leaves every file whole, and a success is never partial" {
-  earlier = song_of(["a", "b", "c"])
+  earlier = other_song_of(["a", "b", "c"])
   earlier.write(fake_folder())
   song = song_of(["intro", "outro"])
   is_written = simulate(() => sim.with_crashes(() => {
@@ -172,8 +181,48 @@ test "a crash or a failing disk leaves every file whole, and a success is never 
   }
 }
 
+test "wherever the power or the disk fails, files stay whole, and writing again mends the song" {
+  earlier = other_song_of(["a", "b", "c", "d"])
+  earlier.write(fake_folder())
+  song = song_of(["intro", "outro"])
+
+  // The last choice comes after the write's last change, so every earlier one has been tried.
+  changes_before_fault = each(0..=24)
+  if each(true, false) {
+    Disk.power_loss_after = changes_before_fault
+  } else {
+    Fs.failing_changes = [changes_before_fault]
+  }
+
+  var is_written = true
+  song.write(fake_folder()) catch _ { is_written = false }
+  if changes_before_fault == 0 { expect not is_written }
+  if changes_before_fault == 24 { expect is_written }
+
+  Fs.failing_changes = []
+  Disk.restart(each(0..4))
+  expect_whole_files(song, earlier)
+  if not is_written { song.write(fake_folder()) }
+
+  expect_reads_back(song)
+  expect file_names() == ["section-001.drums", "section-002.drums"]
+}
+
+test "a reader sees the old section or the new one while a song is written" {
+  earlier = other_song_of(["a", "b"])
+  earlier.write(fake_folder())
+  song = song_of(["intro", "outro"])
+  simulate(only: [], () => {
+    _ = tasks.map([true, false, false], is_writer => {
+      if is_writer { song.write(fake_folder()) } else { expect_whole_files(song, earlier) }
+    })
+  })
+
+  expect_reads_back(song)
+}
+
 test "two writers at once never mix their lines in a file" {
-  songs = [song_of(["a", "b"]), song_of(["intro", "outro"])]
+  songs = [other_song_of(["a", "b"]), song_of(["intro", "outro"])]
   songs[0].write(fake_folder())
   simulate(() => {
     _ = tasks.map(songs, song => song.write(fake_folder()) catch _ {})
