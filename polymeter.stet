@@ -46,7 +46,11 @@ pub fn Song.new(grid: Grid) -> Song {
 }
 
 // How many steps the song lasts so far.
-pub fn Song.end_step(self) -> Int { @sections.last()?.end_step else 0 }
+pub fn Song.end_step(self) -> Int {
+  claim result == @sections.sum(each => each.end_step - each.start_step)
+
+  @sections.last()?.end_step else 0
+}
 
 // Adds a section to the end of the song. One with no patterns is a rest.
 pub fn Song.add(edit self, name: Str, patterns: [Pattern], length: Length) fails SectionError {

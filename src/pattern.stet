@@ -30,8 +30,18 @@ pub fn Pattern.new(name: Str, steps: [Bool]) -> Pattern fails PatternError {
 
 // Reads steps such as "x..x.", where an x is a hit and a dot is a rest.
 pub fn Pattern.parse(name: Str, notation: Str) -> Pattern fails PatternError {
+  // Each symbol is one step, in order, and a mistyped one is never skipped or taken for a rest.
+  claim succeeds == (is_name(name) and notation.size >= 1 and is_notation(notation))
+  claim if succeeds {
+    result.name == name and result.steps == notation.bytes.map(symbol => symbol != '.')
+  }
+
   var steps = List<Bool>()
   for symbol in notation.chars {
+    invariant steps.size <= notation.size and _rest == notation.bytes[steps.size..]
+    invariant is_notation(notation.bytes[..steps.size])
+    invariant steps == notation.bytes[..steps.size].map(each => each != '.')
+
     match symbol {
       'x' | 'X' => steps.push(true)
       '.' => steps.push(false)
@@ -40,6 +50,10 @@ pub fn Pattern.parse(name: Str, notation: Str) -> Pattern fails PatternError {
   }
 
   Pattern.new(name, steps)
+}
+
+spec fn is_notation(text: [u8]) -> Bool {
+  every symbol in text { symbol is 'x' | 'X' | '.' }
 }
 
 // Whether one of the pattern's loops begins on this step of the song.
