@@ -1,3 +1,6 @@
+import sim
+import tasks
+
 fn kick() -> Pattern { Pattern.parse("kick", "x...") }
 fn clave() -> Pattern { Pattern.parse("clave", "x..x.") }
 fn hat() -> Pattern { Pattern.parse("hat", "x.xx.xx") }
@@ -89,4 +92,32 @@ test "boundaries are still exact where a float would have lost the tick" {
   start = 2_800_000_000_000_000_000
   expect ticks_of(song.sections[1].events(), :loop_start, "hat")
     == [start, start + 175, start + 350]
+}
+
+test "live playback gives the same events, and only for the section's own steps" {
+  var song = Song(Grid(10, swing_ticks: 3, steps_per_bar: 3))
+  song.add("intro", [kick()], :bars(1))
+  song.add("verse", [kick(), hat()], :bars(1))
+  verse = song.sections[1]
+  expect [3, 4, 5].flat_map(step => verse.events_at(step)) == verse.events()
+
+  outside = each(2, 6)
+  sim.allow_panics(1)
+  expect tasks.isolated(() => verse.events_at(outside)) fails tasks.StopReport { .. }
+}
+
+test "each refusal says what to mend" {
+  expect "{GridError.bad_resolution}" == "a step has to last at least one tick"
+  expect "{GridError.bad_swing}" == "swing has to be at least 0 ticks, and less than a whole step"
+  expect "{GridError.bad_bar}" == "a bar has to have at least one step"
+  expect "{PatternError.bad_name}" == "a pattern's name has to be one line, and can't be empty"
+  expect "{PatternError.no_steps}" == "a pattern has to have at least one step"
+  expect "{PatternError.bad_step('o')}" == "a step has to be 'x' or '.', and not 'o'"
+  expect "{SectionError.bad_name}" == "a section's name has to be one line, and can't be empty"
+  expect "{SectionError.repeated_pattern("kick")}" == "two patterns in the section are called kick"
+  expect "{SectionError.no_bars}" == "a section has to last at least one bar"
+  expect "{SectionError.nothing_to_realign}"
+    == "a section with no patterns has to be measured in bars"
+  expect "{SectionError.too_long}"
+    == "the section would end past the last tick that an Int can hold"
 }
