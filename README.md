@@ -65,11 +65,18 @@ For every song whose ticks fit in an Int:
 - A pattern has a loop boundary on each multiple of its length in ticks that falls in its section, and nowhere else.
 - Each hit is played once, and nothing else is. An on-beat hit is on the grid. An off-beat one is late by the swing, and comes before the next step.
 - Each section starts where the last one ended, and lasts the bars that were asked for, or until its patterns first realign. A valid section is only refused if it's too long, and a refusal leaves the song as it was.
-- A section's events are in ascending tick order, and the text that's written for them reads back as exactly those events. No file, even an edited one, is read as events that are out of order.
-- `write` only removes section files that are numbered past the end of the song.
+- `Pattern.parse` makes one step of each x, X or dot, and refuses any other symbol. A name is only refused as malformed if it's empty or has a line break.
+- A section's events are in ascending tick order, and the text that's written for them reads back as exactly those events.
+- When `write` succeeds, it has saved every section to the file for its index, and has removed each section file past the song's end that the folder listed, even if the song is empty. It never saves or removes any other file. No two sections share a file, and no file's name has a slash.
+- `read_section` reads the file for the index that it's given, and sets no size limit beyond the grant's. If that file holds a section's text, it returns exactly that section.
+- No file, even an edited one, is read as events that are out of order or outside their section, or as a section that doesn't end after it starts.
 
-These are only tested:
-- That each section's text reaches the right file, and that a file stays whole through a crash, a failing disk or a second writer.
-- That `Pattern.parse` reads its notation correctly, that the format is the one above, and which error each mistake gets.
+The proofs about files stop at the calls to the grant, and don't cover what the disk then holds. So these are only tested:
+- That a section's text is handed to its save unchanged, and is what a later read finds. The tests include a chain of 1,001 sections, and on a real disk, a section of 1.7 million events.
+- That `write` succeeds when the disk works, and creates a missing folder.
+- That a file stays whole through a crash, a failing disk, a second writer or a reader, and that writing again mends the song.
+- That the format is the one above, that a file which is cut short or goes on after its end line is refused, and which error each mistake gets.
 
-The tests also compare whole songs with a drum machine that counts ticks one by one. Staying inside the folder is checked at run time by the grant, which is the package's only way to reach files.
+The tests also compare whole songs with a drum machine that counts ticks one by one.
+
+Staying inside the folder is checked at run time by the grant, which is the package's only way to reach files. The tests try it with links in the folder that lead out of it, on a fake disk and a real one. That `events_at` is given one of its section's steps is checked at run time too.
