@@ -150,6 +150,13 @@ test "old sections are removed even if their numbers have gaps" {
   expect file_names() == ["section-001.drums"]
 }
 
+test "a folder that's named like an old section doesn't keep later ones from being removed" {
+  Fs.files["section-003.drums/take.wav"] = copy "keep".bytes
+  Fs.files["section-004.drums"] = []
+  song_of(["intro", "outro"]).write(fake_folder())
+  expect file_names() == ["section-001.drums", "section-002.drums", "section-003.drums/take.wav"]
+}
+
 // This shares no event with `song_of`, so a file that mixed the two would match neither.
 fn other_song_of(names: [Str]) -> Song {
   var song = Song(Grid(10, swing_ticks: 3, steps_per_bar: 6))
