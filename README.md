@@ -67,7 +67,7 @@ For every song whose ticks fit in an Int:
 - Each section starts where the last one ended, and lasts the bars that were asked for, or until its patterns first realign. A valid section is only refused if it's too long, and a refusal leaves the song as it was.
 - `Pattern.parse` makes one step of each x, X or dot, and refuses any other symbol. A name is only refused as malformed if it's empty or has a line break.
 - A section's events are in ascending tick order, and the text that's written for them reads back as exactly those events.
-- When `write` succeeds, it has saved every section to the file for its index, and has removed each section file past the song's end that the folder listed, even if the song is empty. It never saves or removes any other file. No two sections share a file, and no file's name has a slash.
+- When `write` succeeds, it has saved every section to the file for its index, and has removed each section file past the song's end that the folder listed, even if the song is empty. It never saves or removes any other file, or anything that it finds to be a folder. No two sections share a file, and no file's name has a slash.
 - `read_section` reads the file for the index that it's given, and sets no size limit beyond the grant's. If that file holds a section's text, it returns exactly that section.
 - No file, even an edited one, is read as events that are out of order or outside their section, or as a section that doesn't end after it starts.
 

@@ -115,28 +115,51 @@ fn save_section(folder: grants.Writable, index: Size, saved: Section) fails io.E
   folder.save_with(file_name(index), add => { _ = writing.write(saved, add) })
 }
 
-// Removes the files for the sections from the index `first` on.
+// Removes the files for the sections from the index `first` on. A folder with such a name isn't a
+// section, so it's left alone.
 fn remove_sections(folder: grants.Writable, first: Size) fails io.Error {
   // No other file is touched.
-  claim never uses files except [grants.Readable.list_names, grants.Writable.remove]
-  claim before grants.Writable.remove(_, removed, _) { is_file_from(first, removed) }
+  claim never uses files except [
+    grants.Readable.list_names,
+    grants.Readable.stat,
+    grants.Writable.remove,
+  ]
+  claim before grants.Writable.remove(_, removed, _) {
+    is_file_from(first, removed) and is_folder(name: removed) returned false
+  }
 
   // None that the folder lists is left.
   claim before grants.Readable.list_names(_, place) { place == "." }
   claim if succeeds {
     last grants.Readable.list_names returned names and every found in names {
-      if is_file_from(first, found) { grants.Writable.remove(name: found) returned _ }
+      if is_file_from(first, found) { is_cleared(found) }
     }
   }
 
   listed = folder.readable.list_names(".")
   for at, found in listed {
     invariant every done in listed[..at] {
-      if is_file_from(first, done) { grants.Writable.remove(name: done) returned _ }
+      if is_file_from(first, done) { is_cleared(done) }
     }
 
-    if index_of_file(found) is some(index) and index >= first { folder.remove(found) }
+    if index_of_file(found) is some(index) and index >= first {
+      if not is_folder(folder.readable, found) { folder.remove(found) }
+    }
   }
+}
+
+spec fn is_cleared(found: Str) -> Bool {
+  grants.Writable.remove(name: found) returned _ or is_folder(name: found) returned true
+}
+
+// A link to a folder doesn't count as one.
+fn is_folder(folder: grants.Readable, name: Str) -> Bool fails io.Error {
+  claim before grants.Readable.stat(_, asked) { asked == name }
+  claim if succeeds {
+    last grants.Readable.stat returned stat and result == (stat?.kind == :folder)
+  }
+
+  folder.stat(name)?.kind == :folder
 }
 
 spec fn is_file_from(first: Int, found: Str) -> Bool {

@@ -43,3 +43,12 @@ test "a write removes every old section, and no folder" {
     if leftover == :full_folder { expect io.read_text("song/{name}/take.wav") == "keep" }
   }
 }
+
+test "a write fails if a folder has a name that the song needs, and keeps the folder" {
+  leave(each(:empty_folder, :full_folder), file_name(0))
+  before = copy Fs.files
+  var song = Song(Grid(24))
+  song.add("new", [], :bars(1))
+  expect song.write(grants.writable("song")) fails io.Error { reason: :is_folder, .. }
+  expect Fs.is_folder("song/section-001.drums") and Fs.files == before
+}
