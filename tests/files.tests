@@ -108,6 +108,13 @@ test "a step with hundreds of patterns, or a very long name, reads back" {
   expect_reads_back(song)
 }
 
+test "a very long rest is written at once" {
+  var song = Song(Grid(24))
+  song.add("ages", [], :bars(1 << 50))
+  song.write(fake_folder().with_max_file_size(1000))
+  expect_reads_back(song)
+}
+
 test "a damaged file is refused, and not read in part" {
   song_of(["intro"]).write(fake_folder())
   text = fake_folder().readable.read_text("section-001.drums")
