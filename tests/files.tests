@@ -115,6 +115,21 @@ test "a very long rest is written at once" {
   expect_reads_back(song)
 }
 
+test "a write under a size limit soon ends, however long the section is and whatever plays" {
+  var song = Song(Grid(24, swing_ticks: 8, steps_per_bar: 1))
+  if each(false, true) { song.add("intro", [], :bars(3)) }
+
+  notations: List<Text> = [each(".", ".......", "x.x"), each(".....", "x")]
+  patterns = notations[..each(0..=2)].map(steps => Pattern.parse(steps, steps))
+  song.add("long", patterns, :bars(each(1, 100, 1 << 20, 1 << 58)))
+  song.write(fake_folder().with_max_file_size(1000)) catch e {
+    expect e.reason == :too_large and not patterns.is_empty()
+    return
+  }
+
+  expect_reads_back(song)
+}
+
 test "a damaged file is refused, and not read in part" {
   song_of(["intro"]).write(fake_folder())
   text = fake_folder().readable.read_text("section-001.drums")
