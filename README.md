@@ -44,7 +44,7 @@ fn main() {
 
 Steps and ticks count from 0 at the start of the song, and every pattern follows that clock. A new section doesn't restart its patterns, and `:until_realigned` plays to the next step on which they all begin a loop. The off-beat steps are the song's odd ones, so hits on the same step always sound together.
 
-Writing takes time for every step, even a silent one, and holds one step in memory at a time. `events()` and `read_section` hold a whole section.
+Writing takes time for every step, even a silent one, unless the section has no patterns. It holds one step in memory at a time. `events()` and `read_section` hold a whole section.
 
 ## The file format
     polymeter 1
@@ -73,7 +73,7 @@ For every song whose ticks fit in an Int:
 
 The proofs about files stop at the calls to the grant, and don't cover what the disk then holds. So these are only tested:
 - That a section's text is handed to its save unchanged, and is what a later read finds. The tests include a chain of 1,001 sections, and on a real disk, a section of 1.7 million events.
-- That `write` succeeds when the disk works, and creates a missing folder.
+- That `write` succeeds when the disk works, creates a missing folder, and soon ends under a size limit, however long the section is.
 - That a file stays whole through a crash, a failing disk, a second writer or a reader, and that writing again mends the song.
 - That the format is the one above, that a file which is cut short or goes on after its end line is refused, and which error each mistake gets.
 

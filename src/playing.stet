@@ -8,9 +8,34 @@ pub fn Section.events(self) -> List<Event> {
   claim result == events_before(self, @end_step)
 
   var events = List<Event>()
-  for step in @start_step..@end_step { events.append(@events_at(step)) }
+  for step in @start_step..playing_end(self) { events.append(@events_at(step)) }
 
   events
+}
+
+// The step at which a walk through the section can stop. A rest has no events, so none of its steps
+// are walked: no limit on a file's size would end that walk, however long it took.
+pub fn playing_end(section: Section) -> Int {
+  claim section.start_step <= result <= section.end_step
+  claim events_before(section, result) == events_before(section, section.end_step)
+
+  if section.patterns.is_empty() {
+    prove events_before(section, section.end_step).is_empty() by {
+      rest_is_silent(section, section.end_step)
+    }
+
+    return section.start_step
+  }
+
+  section.end_step
+}
+
+proof fn rest_is_silent(section: Section, end: Int) {
+  require section.patterns.is_empty(), end >= section.start_step
+  decreases end
+  claim events_before(section, end).is_empty()
+
+  if end > section.start_step { rest_is_silent(section, end - 1) }
 }
 
 // The events of one step of the song, for a sequencer that plays as it goes. The loop boundaries

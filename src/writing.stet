@@ -9,7 +9,7 @@
 //     end 768
 
 import ./event { Event }
-import ./section { Section, events_before }
+import ./section { Section, events_before, playing_end }
 
 pub spec fn file_bytes(section: Section) -> [u8] {
   head_bytes(section)
@@ -47,7 +47,7 @@ pub fn write<E>(section: Section, add: fn([u8]) fails E) -> ProofOnly<List<u8>> 
 
   var sent: ProofOnly<List<u8>> = proof_only([])
   send(head_lines(section), edit sent, add)
-  for step in section.start_step..section.end_step {
+  for step in section.start_step..playing_end(section) {
     invariant sent == head_bytes(section) + events_before(section, step).flat_map(event_bytes)
 
     send(event_lines(section.events_at(step)), edit sent, add)
