@@ -37,6 +37,11 @@ test "ticks have to ascend, and stay inside the section" {
   expect problem_after("end 192", "end 129") is none
 }
 
+test "a section can't start or end between two steps" {
+  expect parse(sample.replace("start 96", "start 8")) fails FormatError { line_number: 4, .. }
+  expect parse(sample.replace("end 192", "end 129")) fails FormatError { line_number: 8, .. }
+}
+
 fn rest_ending_at(end_tick: Int) -> Text {
   "polymeter 1\nsection rest\nticks-per-step 1\nstart 96\nend {end_tick}\n"
 }
