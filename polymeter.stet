@@ -202,6 +202,7 @@ pub fn read_section(folder: grants.Readable, index: Size) -> Clip fails io.Error
 
   // Whatever it holds, the events are in order, inside a section that ends after it starts.
   claim if succeeds { grants.Readable.read returned _ and result.is_in_order() }
+  claim if succeeds { result.has_whole_steps() }
 
   reading.parse(folder.read(file_name(index)))
 }

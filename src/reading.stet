@@ -48,6 +48,11 @@ pub spec fn Clip.is_in_order(self) -> Bool {
     and every event in @events { @start_tick <= event.tick < @end_tick }
 }
 
+// The section starts and ends on the grid, so each event falls in one of its whole steps.
+pub spec fn Clip.has_whole_steps(self) -> Bool {
+  @ticks_per_step >= 1 and @start_tick % @ticks_per_step == 0 and @end_tick % @ticks_per_step == 0
+}
+
 // The part of a file that hasn't been read, and the number of the last line that has.
 type Input { rest: [u8], line_number: Int = 0 }
 
@@ -57,7 +62,7 @@ pub fn parse(bytes: [u8]) -> Clip fails FormatError {
   }
 
   // Even a file that someone has edited can't give ticks that make no sense.
-  claim if succeeds { result.is_in_order() }
+  claim if succeeds { result.is_in_order() and result.has_whole_steps() }
 
   var input = Input { rest: bytes }
   (name, ticks_per_step, start_tick) = input.head()
