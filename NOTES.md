@@ -23,4 +23,4 @@
 - The folder is created if it's missing. Writing a song with no sections removes every section file.
 - A folder that's named like a section's file is never removed. `write` fails if the song needs that name.
 - If a section's file is a symbolic link, `write` fails as denied, wherever the link leads. One that's numbered past the song's end is removed, and what it leads to is kept. `read_section` is denied a link that leads out of the folder.
-- The reader accepts CR LF. It refuses a file that's cut short, that goes on after its end line, that doesn't end after it starts, or whose ticks go backward or leave the section, and says on which line.
+- The reader accepts CR LF. It refuses a file that's cut short, that goes on after its end line, that doesn't end after it starts, that starts or ends between two steps, or whose ticks go backward or leave the section, and says on which line.

@@ -69,7 +69,7 @@ For every song whose ticks fit in an Int:
 - A section's events are in ascending tick order, and the text that's written for them reads back as exactly those events.
 - When `write` succeeds, it has saved every section to the file for its index, and has removed each section file past the song's end that the folder listed, even if the song is empty. It never saves or removes any other file, or anything that it finds to be a folder. No two sections share a file, and no file's name has a slash.
 - `read_section` reads the file for the index that it's given, and sets no size limit beyond the grant's. If that file holds a section's text, it returns exactly that section.
-- No file, even an edited one, is read as events that are out of order or outside their section, or as a section that doesn't end after it starts.
+- No file, even an edited one, is read as events that are out of order or outside their section, or as a section that isn't one or more whole steps of its grid.
 
 The proofs about files stop at the calls to the grant, and don't cover what the disk then holds. So these are only tested:
 - That a section's text is handed to its save unchanged, and is what a later read finds. The tests include a chain of 1,001 sections, and on a real disk, a section of 1.7 million events.

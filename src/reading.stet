@@ -26,6 +26,7 @@ pub table FormatProblem | message: Str {
   bad_number            | "a number is malformed or out of range"
   bad_name              | "a name is missing, or isn't one line of UTF-8"
   out_of_order          | "this tick is too early to follow the line before"
+  between_steps         | "a section can't start or end between two steps"
 }
 
 FormatError is Shown {
@@ -82,6 +83,7 @@ pub fn parse(bytes: [u8]) -> Clip fails FormatError {
   events = input.events(start_tick)
   end_tick = input.number_of("end", least: 0)
   if end_tick <= (events.last()?.tick else start_tick) { input.reject(:out_of_order) }
+  if end_tick % ticks_per_step != 0 { input.reject(:between_steps) }
   if not input.rest.is_empty() {
     input.line_number += 1
     input.reject(:unexpected_line)
@@ -100,10 +102,14 @@ fn Input.head(edit self) -> (Name, Int, Int) fails FormatError {
     }
   }
 
+  claim if succeeds { result.1 >= 1 and result.2 % result.1 == 0 }
+
   if @value_of("polymeter") != "1" { @reject(:unknown_version) }
   name = @name_of("section")
   ticks_per_step = @number_of("ticks-per-step", least: 1)
-  (name, ticks_per_step, @number_of("start", least: 0))
+  start_tick = @number_of("start", least: 0)
+  if start_tick % ticks_per_step != 0 { @reject(:between_steps) }
+  (name, ticks_per_step, start_tick)
 }
 
 spec fn are_next(rest: [u8], events: [Event], start_tick: Int) -> Bool {

@@ -34,12 +34,15 @@ test "ticks have to ascend, and stay inside the section" {
   expect problem_after("loop 96", "loop 95") == (5, :out_of_order)
   expect problem_after("hit 96", "hit 129") == (7, :out_of_order)
   expect problem_after("end 192", "end 128") == (8, :out_of_order)
-  expect problem_after("end 192", "end 129") is none
+  expect problem_after("hit 128", "hit 192") == (8, :out_of_order)
+  expect problem_after("hit 128", "hit 191") is none
 }
 
 test "a section can't start or end between two steps" {
-  expect parse(sample.replace("start 96", "start 8")) fails FormatError { line_number: 4, .. }
-  expect parse(sample.replace("end 192", "end 129")) fails FormatError { line_number: 8, .. }
+  expect problem_after("start 96", "start 8") == (4, :between_steps)
+  expect problem_after("end 192", "end 129") == (8, :between_steps)
+  expect problem_after("start 96", "start 72") is none
+  expect problem_after("end 192", "end 144") is none
 }
 
 fn rest_ending_at(end_tick: Int) -> Text {
