@@ -67,15 +67,15 @@ For every song whose ticks fit in an Int:
 - Each section starts where the last one ended, and lasts the bars that were asked for, or until its patterns first realign. A valid section is only refused if it's too long, and a refusal leaves the song as it was.
 - `Pattern.parse` makes one step of each x, X or dot, and refuses any other symbol. A name is only refused as malformed if it's empty or has a line break.
 - A section's events are in ascending tick order, and the text that's written for them reads back as exactly those events.
-- When `write` succeeds, it has saved every section to the file for its index, and has removed each section file past the song's end that the folder listed, even if the song is empty. It never saves or removes any other file, or anything that it finds to be a folder. No two sections share a file, and no file's name has a slash.
-- `read_section` reads the file for the index that it's given, and sets no size limit beyond the grant's. If that file holds a section's text, it returns exactly that section.
-- No file, even an edited one, is read as events that are out of order or outside their section, or as a section that isn't one or more whole steps of its grid.
+- When `write` succeeds, it has saved every section to the file for its index, and has removed each section file past the song's end that the folder listed, even if the song is empty. It never saves or removes any other file, and never removes what it finds to be a folder. No two sections share a file, and no file's name has a slash.
+- `read_section` reads the file for the index that it's given, and sets no size limit beyond the grant's. If that file holds a section's text, it returns that section's name, ticks per step, start, end and events. A file doesn't hold the swing, the bar length or the patterns.
+- No file, even an edited one, is read as events that are out of order or outside their section, or as a section that takes no time, or starts or ends between two steps. Other edits, such as a deleted or moved hit, aren't noticed.
 
-The proofs about files stop at the calls to the grant, and don't cover what the disk then holds. So these are only tested:
+The proofs about files stop at the calls to the grant, and don't cover what the disk then holds, or the hidden file that the grant saves through. So these are only tested:
 - That a section's text is handed to its save unchanged, and is what a later read finds. The tests include a chain of 1,001 sections, and on a real disk, a section of 1.7 million events.
 - That `write` succeeds when the disk works, creates a missing folder, and soon ends under a size limit, however long the section is.
-- That a file stays whole through a crash, a failing disk, a second writer or a reader, and that writing again mends the song.
-- That the format is the one above, that a file which is cut short or goes on after its end line is refused, and which error each mistake gets.
+- That a file stays whole through a crash, a failing disk, a second writer or a reader, and that writing again mends the song. The song as a whole isn't protected: a failed write, or two at once, can leave sections from both songs.
+- That the files' names and format are the ones above, that a file which is cut short or goes on after its end line is refused, and which error each mistake gets.
 
 The tests also compare whole songs with a drum machine that counts ticks one by one.
 
