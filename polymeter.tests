@@ -76,6 +76,35 @@ test "swing moves a hit on a loop's first step, but not the boundary" {
   ]
 }
 
+fn swung_song(steps_per_bar: Int) -> Song { Song(Grid(24, swing_ticks: 8, steps_per_bar)) }
+
+test "every downbeat of an odd meter is on its bar line" {
+  var song = swung_song(7)
+  song.add("a", [Pattern.parse("kick", "x......")], :bars(4))
+  expect ticks_of(song.sections[0].events(), each(:hit, :loop_start), "kick") == [0, 168, 336, 504]
+}
+
+test "off-beat steps are counted again from each bar line" {
+  var song = swung_song(7)
+  song.add("a", [Pattern.parse("hat", "x")], :bars(2))
+  expect ticks_of(song.sections[0].events(), :hit, "hat")
+    == [0, 32, 48, 80, 96, 128, 144, 168, 200, 216, 248, 264, 296, 312]
+}
+
+test "with one step to the bar, nothing swings" {
+  var song = swung_song(1)
+  song.add("a", [Pattern.parse("hat", "x")], :bars(3))
+  expect ticks_of(song.sections[0].events(), :hit, "hat") == [0, 24, 48]
+}
+
+test "a section that starts in the middle of a bar doesn't move the bar lines" {
+  var song = swung_song(7)
+  song.add("a", [Pattern.parse("kick", "x....")], :until_realigned)
+  song.add("b", [Pattern.parse("hat", "x")], :bars(1))
+  expect step_ranges(song) == [(0, 5), (5, 12)]
+  expect ticks_of(song.sections[1].events(), :hit, "hat") == [128, 144, 168, 200, 216, 248, 264]
+}
+
 test "a pattern that enters late is already in its place on the song's clock" {
   var song = Song(Grid(10))
   song.add("intro", [kick()], :bars(1))
