@@ -58,6 +58,18 @@ pub proof fn hits_stay_in_their_steps(section: Section, pattern: Pattern, step: 
   found_on_its_step(section, section.end_step, event)
 }
 
+// Whatever the meter, and wherever the section began, nothing in the first step of a bar is late.
+pub proof fn downbeats_are_never_late(section: Section, event: Event) {
+  require section.events().has(event)
+
+  spec size = section.grid.ticks_per_step
+  spec step = event.tick / size
+
+  claim if step % section.grid.steps_per_bar == 0 { event.tick == step * size }
+
+  found_on_its_step(section, section.end_step, event)
+}
+
 // One section never overwrites another, however long the chain.
 pub proof fn sections_never_share_a_file(index: Size, other: Size) {
   claim (file_name(index) == file_name(other)) == (index == other)

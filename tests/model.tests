@@ -14,7 +14,9 @@ data Machine {
   drums: List<Drum>,
   ticks_per_step: Int,
   swing_ticks: Int,
+  steps_per_bar: Int,
   tick: Int = 0,
+  place_in_bar: Int = 0,
   is_off_beat: Bool = false,
 }
 
@@ -38,16 +40,19 @@ fn Machine.play_step(edit self, plays: [Bool], edit heard: List<Event>) {
   }
 
   @is_off_beat = not @is_off_beat
+  @place_in_bar += 1
+  if @place_in_bar == @steps_per_bar { (@place_in_bar, @is_off_beat) = (0, false) }
+
   for edit drum in @drums {
     drum.position += 1
     if drum.position == drum.steps.size { drum.position = 0 }
   }
 }
 
-fn Machine.play(edit self, part: Part, steps_per_bar: Int) -> List<Event> {
+fn Machine.play(edit self, part: Part) -> List<Event> {
   var heard = List<Event>()
   if part.bars is some(bars) {
-    for _ in 0..bars * steps_per_bar { @play_step(part.plays, edit heard) }
+    for _ in 0..bars * @steps_per_bar { @play_step(part.plays, edit heard) }
     return heard
   }
 
@@ -67,7 +72,7 @@ test "a song plays what the drum machine does" (
   swing_ticks = swing_plus_one - 1
   ticks_per_step = swing_ticks + ticks_after_swing
   drums = [0, 1, 2].map(at => Drum { name: "drum {at}", steps: steps[at] })
-  var machine = Machine { drums, ticks_per_step, swing_ticks }
+  var machine = Machine { drums, ticks_per_step, swing_ticks, steps_per_bar }
   var song = Song(Grid(ticks_per_step, swing_ticks, steps_per_bar))
   for part in parts {
     patterns = [0, 1, 2].filter(at => part.plays[at]).map(at => Pattern(drums[at].name, steps[at]))
@@ -80,7 +85,7 @@ test "a song plays what the drum machine does" (
     song.add("part", patterns, length)
     added = song.sections[song.sections.size - 1]
     expect added.start_tick() == machine.tick
-    expect added.events() == machine.play(part, steps_per_bar)
+    expect added.events() == machine.play(part)
     expect added.end_tick() == machine.tick
   }
 }
