@@ -2,14 +2,13 @@
 
 ## Open questions about the spec
 - **Does a pattern start again with each section?** SPEC.md wants loop boundaries on multiples of a pattern's length "however long the chain". A 7-step pattern that restarted after one bar would loop at steps 16, 23 and 30, which aren't multiples of 7. So nothing restarts. Every pattern is locked to the song's clock, and one that enters late comes in partway through its loop. So a section that plays until it realigns can be very short: after 26 bars, 7 over 4 over 5 lasts 4 steps, and not 140.
-- **Which steps are off-beat?** Every second step of the song, and not of each pattern. Otherwise a 7-step hi-hat would swing against the kick on every other loop. So a hit on a pattern's first step can be swung. The loop boundary is an event of its own, and never moves. If a bar has an odd number of steps, the first step of every second bar is swung too. Counting from each bar line would avoid that.
 - **Should a song be replaced all at once?** Today only each file is. A write that fails, even just at the grant's size limit, has already replaced the earlier sections. Two writes at once can both succeed, and leave a mix of the songs with some sections missing. `read_section` can't tell. Preventing that takes a lock file and a staging folder, and noticing it takes a song id in the format. SPEC.md asks only for one file per section, so there's neither.
 - **Should a file that's been changed be refused?** Today it's read if its ticks make sense, so that it can be edited by hand. A lost line, a moved hit or loop boundary, or a file copied over another section's goes unnoticed. A checksum and a section number in the format would catch those, and rule out editing.
 - **Should `write` clear up after a write that was killed?** That leaves a hidden file, as large as what had been written, until the same section is saved again. If the song has become shorter, it stays. Stet doesn't let an untrusted package ask which files those are, so for now the sequencer has to call `file_changes.remove_temps`.
 
 ## Rules that must always hold
 1. A pattern's loops begin exactly on the multiples of its length in ticks, however long the song is.
-2. Swing delays only off-beat steps, and never as far as the next step.
+2. Swing delays only the off-beat steps of a bar, never its first, and never as far as the next step.
 3. I hear every hit of my patterns, once, and nothing else.
 4. A section starts where the last one ended, and lasts the bars that I asked for, or until its patterns first realign.
 5. The events in a file are in ascending tick order.
@@ -19,7 +18,8 @@
 ## Other rules
 - A name can be any text that isn't empty and has no CR or LF. Other separators, such as U+2028, are allowed, so a reader has to split lines at LF alone. Sections may share a name, but the patterns in one section may not.
 - A section with no patterns is a rest, and has to be measured in bars.
-- A section that plays until it realigns needn't end on a bar line or an on-beat step. The next one's bars are counted from where it ended.
+- A section that plays until it realigns needn't end on a bar line or an on-beat step. The next one's length in bars is counted from where it ended, but the bar lines don't move.
+- Swing goes by the bar and not by the pattern, so a hit on a pattern's first step can be swung. The loop boundary is an event of its own, and never moves.
 - Within a step, the boundaries come before the hits, each in the order that the patterns were given.
 - `Pattern.parse` also takes a capital X as a hit, and refuses anything but that, x and a dot.
 - The folder is created if it's missing. Writing a song with no sections removes every section file.

@@ -42,7 +42,7 @@ fn main() {
 | `song.write(folder)` | Saves the sections as section-001.drums, section-002.drums and so on, and removes any higher-numbered ones. |
 | `read_section(folder.readable, i)` | Reads back the file for `song.sections[i]`, which `file_name(i)` names. |
 
-Steps and ticks count from 0 at the start of the song, and every pattern follows that clock. A new section doesn't restart its patterns, and `:until_realigned` plays to the next step on which they all begin a loop. The off-beat steps are the song's odd ones, so hits on the same step always sound together.
+Steps and ticks count from 0 at the start of the song, and every pattern follows that clock. A new section doesn't restart its patterns, and `:until_realigned` plays to the next step on which they all begin a loop. Bar lines fall on the multiples of the bar's length, wherever sections begin or end. A step is off-beat if its place in its bar, counted from 0, is odd. So a downbeat is never swung, and hits on the same step always sound together.
 
 Writing takes time for every step, even a silent one, unless the section has no patterns. It holds one step in memory at a time. `events()` and `read_section` hold a whole section.
 
@@ -63,7 +63,7 @@ A file is UTF-8, and every line ends with a line break. `loop` marks where a pat
 ## What's proved
 For every song whose ticks fit in an Int:
 - A pattern has a loop boundary on each multiple of its length in ticks that falls in its section, and nowhere else.
-- Each hit is played once, and nothing else is. An on-beat hit is on the grid. An off-beat one is late by the swing, and comes before the next step.
+- Each hit is played once, and nothing else is. An on-beat hit is on the grid. An off-beat one is late by the swing, and comes before the next step. Nothing on a bar's first step is late.
 - Each section starts where the last one ended, and lasts the bars that were asked for, or until its patterns first realign. A valid section is only refused if it's too long, and a refusal leaves the song as it was.
 - `Pattern.parse` makes one step of each x, X or dot, and refuses any other symbol. A name is only refused as malformed if it's empty or has a line break.
 - A section's events are in ascending tick order, and the text that's written for them reads back as exactly those events.

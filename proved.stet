@@ -42,17 +42,18 @@ pub proof fn loops_are_aligned(section: Section, pattern: Pattern, tick: Int) {
 }
 
 // A pattern sounds during a step exactly if it has a hit there. That's on the step's first tick,
-// unless the step is off-beat, and then it's late by the swing.
+// unless the step has an odd place in its bar, and then it's late by the swing.
 pub proof fn hits_stay_in_their_steps(section: Section, pattern: Pattern, step: Int, delay: Int) {
   require section.patterns.has(pattern), section.start_step <= step < section.end_step
   require 0 <= delay < section.grid.ticks_per_step
 
   spec tick = step * section.grid.ticks_per_step + delay
   spec event = Event { tick, kind: :hit, pattern: pattern.name }
+  spec place_in_bar = step % section.grid.steps_per_bar
 
   claim section.events().has(event)
     == (pattern.steps[step % pattern.steps.size]
-      and delay == if step % 2 == 1 { section.grid.swing_ticks } else { 0 })
+      and delay == if place_in_bar % 2 == 1 { section.grid.swing_ticks } else { 0 })
 
   index_splits(step, delay, section.grid.ticks_per_step)
   found_on_its_step(section, section.end_step, event)

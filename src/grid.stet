@@ -50,14 +50,16 @@ pub fn Grid.tick_of(self, step: Int) -> Int {
   step * @ticks_per_step
 }
 
-// The tick at which a hit on this step is played. The odd steps are the off-beat ones.
+// The tick at which a hit on this step is played. A step is off-beat if its place in its bar,
+// counted from 0, is odd.
 pub fn Grid.swung_tick_of(self, step: Int) -> Int {
   require 0 <= step < Int.max_value(), @reaches(step + 1)
-  claim result == step * @ticks_per_step + if step % 2 == 1 { @swing_ticks } else { 0 }
+  claim result
+    == step * @ticks_per_step + if step % @steps_per_bar % 2 == 1 { @swing_ticks } else { 0 }
 
   // A hit is never early, and never reaches the next step.
   claim step * @ticks_per_step <= result < (step + 1) * @ticks_per_step
 
-  is_off_beat = step % 2 == 1
+  is_off_beat = step % @steps_per_bar % 2 == 1
   @tick_of(step) + if is_off_beat { @swing_ticks } else { 0 }
 }

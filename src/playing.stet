@@ -76,7 +76,8 @@ pub spec fn events_before(section: Section, end: Int) -> [Event] {
 
 pub spec fn step_events(section: Section, step: Int) -> [Event] {
   on_grid = step * section.grid.ticks_per_step
-  swung = if step % 2 == 0 { on_grid } else { on_grid + section.grid.swing_ticks }
+  place_in_bar = step % section.grid.steps_per_bar
+  swung = if place_in_bar % 2 == 0 { on_grid } else { on_grid + section.grid.swing_ticks }
   boundaries(section.patterns, step, on_grid) + hits(section.patterns, step, swung)
 }
 
