@@ -1,9 +1,10 @@
 import grants { fake_folder }
 import io
-import polymeter { Clip, FormatError, Grid, Name, Pattern, Section, Song, read_section }
+import polymeter { FormatError, Grid, Name, Pattern, Song, read_section }
 import sim
 import system { FakeDisk }
 import tasks
+import ./helpers { clip_of }
 
 with Fs, Disk, FileInfo, FileControl = FakeDisk.new()
 
@@ -51,16 +52,6 @@ test "the folder's size limit stops an endless section, and keeps the old file" 
   }
 
   expect Fs.files == before
-}
-
-fn clip_of(section: Section) -> Clip {
-  Clip {
-    name: section.name,
-    ticks_per_step: section.grid.ticks_per_step,
-    start_tick: section.start_tick(),
-    end_tick: section.end_tick(),
-    events: section.events(),
-  }
 }
 
 fn expect_reads_back(song: Song) {

@@ -1,7 +1,8 @@
 import grants { fake_folder }
 import io
-import polymeter { Clip, Grid, Pattern, Song, read_section }
+import polymeter { Grid, Pattern, Song }
 import system { FakeDisk }
+import ./helpers { read_song }
 
 with Fs, Disk, FileInfo, FileControl = FakeDisk.new()
 
@@ -17,16 +18,6 @@ fn song_of(drum: Str, parts: [(Str, Int)]) -> Song {
 
 fn kicks() -> Song { song_of("kick", [("x...", 1), ("x...", 1), ("x...", 1)]) }
 fn snares() -> Song { song_of("snare", [("..x.", 1), ("..x.", 100), ("..x.", 1)]) }
-
-// All that a sequencer can do so far is read sections until one is missing.
-fn read_song(folder: grants.Readable) -> List<Clip> {
-  var clips = List<Clip>()
-  while folder.exists(polymeter.file_name(clips.size)) {
-    clips.push(read_section(folder, clips.size))
-  }
-
-  clips
-}
 
 test "a write that fails partway leaves a song that's refused until it's written again" {
   kicks().write(fake_folder())

@@ -1,0 +1,114 @@
+// Whatever writes fail or overlap, reading a whole song gives all of one that was written, or
+// refuses. The songs here are nearly alike, since their mixes are the hardest to notice.
+
+import grants { fake_folder }
+import polymeter { Grid, Pattern, Song, file_name }
+import sim
+import system { FakeDisk }
+import tasks
+import ./helpers { clips_of, read_song }
+
+with Fs, Disk, FileInfo, FileControl = FakeDisk.new()
+
+// How a song differs from the plain one, which has three sections of a bar each.
+type Version =
+  | plain
+  | shorter
+  | longer
+  | less_swing
+  | finer_steps
+  | renamed_section
+  | renamed_drum
+  | other_steps
+  | longer_loop
+  | swapped_drums
+  | longer_ending
+
+fn song_of(version: Version) -> Song {
+  ticks_per_step = if version == :finer_steps { 48 } else { 24 }
+  swing_ticks = if version == :less_swing { 7 } else { 8 }
+  var song = Song(Grid(ticks_per_step, swing_ticks, steps_per_bar: 2))
+  kick = Pattern.parse("kick", "xx")
+  hat = Pattern.parse(
+    if version == :renamed_drum { "ride" } else { "hat" },
+    if version == :other_steps { ".x" } else if version == :longer_loop { "x.." } else { "x." },
+  )
+
+  patterns = if version == :swapped_drums { [hat, kick] } else { [kick, hat] }
+  name = if version == :renamed_section { "other" } else { "part" }
+  for _ in 0..2 { song.add(name, patterns, :bars(1)) }
+  if version == :shorter { return song }
+
+  song.add(name, patterns, :bars(if version == :longer_ending { 2 } else { 1 }))
+  if version == :longer { song.add(name, patterns, :bars(1)) }
+  song
+}
+
+fn expect_one_of(songs: [Song]) {
+  clips = read_song(fake_folder().readable) catch _ { return }
+  expect songs.any(song => clips == clips_of(song))
+}
+
+test "a folder with files from two songs, or some missing, is one of the songs or is refused" {
+  songs = [song_of(:plain), song_of(each(Version.all))]
+  for at, song in songs { song.write(grants.writable("song {at}")) }
+  for index in 0..4 {
+    // There's no song 2, so that leaves the file out.
+    if Fs.files.get("song {each(0..=2)}/{file_name(index)}") is some(bytes) {
+      Fs.files[file_name(index)] = copy bytes
+    }
+  }
+
+  if Fs.files.keys().any(path => path.starts_with("section-")) { expect_one_of(songs) }
+}
+
+test "wherever a write stops, the folder is the old song or the new one, or is refused" {
+  songs = [song_of(:plain), song_of(each(:shorter, :longer, :other_steps))]
+  songs[0].write(fake_folder())
+
+  // The last choice comes after the write's last change, so every earlier one has been tried.
+  changes_before_fault = each(0..=32)
+  if each(true, false) {
+    Disk.power_loss_after = changes_before_fault
+  } else {
+    Fs.failing_changes = [changes_before_fault]
+  }
+
+  var is_written = true
+  songs[1].write(fake_folder()) catch _ { is_written = false }
+  if changes_before_fault == 32 { expect is_written }
+
+  Fs.failing_changes = []
+  Disk.restart(each(0..4))
+  expect_one_of(songs)
+  if not is_written { songs[1].write(fake_folder()) }
+
+  expect read_song(fake_folder().readable) == clips_of(songs[1])
+}
+
+test "a write that's killed leaves one song, or one that's refused" {
+  songs = [song_of(:longer), song_of(:other_steps)]
+  songs[0].write(fake_folder())
+  simulate(() => sim.with_crashes(() => {
+    expect_one_of(songs)
+    songs[1].write(fake_folder()) catch _ {}
+  }))
+
+  expect_one_of(songs)
+}
+
+test "readers get one song or a refusal, while two others are written at once and afterward" {
+  songs = [song_of(:plain), song_of(:other_steps), song_of(each(:shorter, :longer, :less_swing))]
+  songs[0].write(fake_folder())
+  simulate(() => {
+    _ = tasks.map([1, 2, 0, 0], at => {
+      if at > 0 {
+        songs[at].write(fake_folder()) catch _ {}
+      } else {
+        for _ in 0..4 { expect_one_of(songs) }
+      }
+    })
+  })
+
+  expect_one_of(songs)
+}
