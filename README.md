@@ -47,7 +47,10 @@ Steps and ticks count from 0 at the start of the song, and every pattern follows
 Writing takes time for every step, even a silent one, unless the section has no patterns. It holds one step in memory at a time. `events()` and `read_section` hold a whole section.
 
 ## The file format
-    polymeter 1
+    polymeter 2
+    song 752271e4a3ab27c4ec1d280cd00435c2e7690329bdb9f7995005433a286d8f88
+    section-count 2
+    section-number 2
     section verse 1
     ticks-per-step 24
     start 96
@@ -58,7 +61,9 @@ Writing takes time for every step, even a silent one, unless the section has no 
     hit 144 open hat
     end 192
 
-A file is UTF-8, and every line ends with a line break. `loop` marks where a pattern begins a loop, and is never swung. `hit` is a note, with its swing applied. Each has a tick, and then the pattern's name, which is the rest of the line. `end` is the first tick after the section.
+A file is UTF-8, and every line ends with a line break. `song` is the same in all of a song's files. It's a SHA-256 digest of the song's grid, sections and patterns, so writing the same song twice gives the same bytes. `section-number` counts from 1 to `section-count`. `loop` marks where a pattern begins a loop, and is never swung. `hit` is a note, with its swing applied. Each has a tick, and then the pattern's name, which is the rest of the line. `end` is the first tick after the section.
+
+A file that begins `polymeter 1` lacks the next three lines. `read_section` still reads it.
 
 ## What's proved
 For every song whose ticks fit in an Int:

@@ -13,6 +13,7 @@ import ./src/event
 import ./src/grid
 import ./src/name { is_name }
 import ./src/pattern
+import ./src/identity { Place, song_id }
 import ./src/reading
 import ./src/section
 import ./src/writing
@@ -86,8 +87,11 @@ pub fn Song.write(self, folder: grants.Writable) fails io.Error uses files {
   claim before grants.Writable.make_folders(_, made, _) { made == "." }
   claim if succeeds { grants.Writable.make_folders returned _ }
 
-  // Every section is saved under its own index, and nothing else is saved.
-  claim before save_section(_, index, saved) { @sections.get(index) == saved }
+  // Every section is saved under its own index, marked as this song's, and nothing else is saved.
+  claim before save_section(_, index, place, saved) {
+    @sections.get(index) == saved and place == place_in(self, index)
+  }
+
   claim if succeeds {
     every at in 0..@sections.size { save_section(index: at) returned _ }
   }
@@ -97,22 +101,31 @@ pub fn Song.write(self, folder: grants.Writable) fails io.Error uses files {
   claim if succeeds { remove_sections returned _ }
 
   folder.make_folders(".")
-  for index, each in @sections { save_section(folder, index, each) }
+  id = song_id(@sections)
+  for index, each in @sections {
+    place = Place { song_id: id, number: index + 1, section_count: @sections.size }
+    save_section(folder, index, place, each)
+  }
 
   remove_sections(folder, first: @sections.size)
 }
 
-fn save_section(folder: grants.Writable, index: Size, saved: Section) fails io.Error {
+spec fn place_in(song: Song, index: Int) -> Place? {
+  if not (0 <= index < song.sections.size) { return none }
+  Place { song_id: song_id(song.sections), number: index + 1, section_count: song.sections.size }
+}
+
+fn save_section(folder: grants.Writable, index: Size, place: Place, saved: Section) fails io.Error {
   // It makes one save, to that section's file, and only succeeds if all of its text was saved.
   claim never uses files except [grants.Writable.save_with]
   claim grants.Writable.save_with.calls.size == 1 and writing.write.calls.size <= 1
   claim before grants.Writable.save_with(_, file, _) { file == file_name(index) }
   claim if succeeds {
     grants.Writable.save_with returned _
-      and any writing.write returned text { text == writing.file_bytes(saved) }
+      and any writing.write returned text { text == writing.file_bytes(place, saved) }
   }
 
-  folder.save_with(file_name(index), add => { _ = writing.write(saved, add) })
+  folder.save_with(file_name(index), add => { _ = writing.write(place, saved, add) })
 }
 
 // Removes the files for the sections from the index `first` on. A folder with such a name isn't a
@@ -193,10 +206,12 @@ pub fn read_section(folder: grants.Readable, index: Size) -> Clip fails io.Error
     file == file_name(index) and max_bytes == system.no_limit
   }
 
-  // If the file holds the text that's written for a section, the result is that section.
+  // If the file holds a section's text, in either version, the result is that section.
   claim every grants.Readable.read returned bytes {
-    every written: Section {
-      if bytes == writing.file_bytes(written) { succeeds and result.is_copy_of(written) }
+    every place: Place? {
+      every written: Section {
+        if bytes == writing.file_bytes(place, written) { succeeds and result.is_copy_of(written) }
+      }
     }
   }
 
@@ -204,5 +219,5 @@ pub fn read_section(folder: grants.Readable, index: Size) -> Clip fails io.Error
   claim if succeeds { grants.Readable.read returned _ and result.is_in_order() }
   claim if succeeds { result.has_whole_steps() }
 
-  reading.parse(folder.read(file_name(index)))
+  reading.parse(folder.read(file_name(index))).clip
 }

@@ -4,10 +4,14 @@
 import ./event { Event, EventKind, are_ascending }
 import ./name { Name }
 import ./ordering { ordered_before }
+import ./identity { Place, SongId }
 import ./section { Section, events_before }
-import ./writing { end_bytes, event_bytes, event_value, file_bytes, head_bytes, line_bytes }
+import ./writing {
+  end_bytes, event_bytes, event_value, file_bytes, head_bytes, line_bytes, place_bytes,
+  section_bytes,
+}
 
-// What a section file holds. `end_tick` is the first tick after the section.
+// The section that a file holds. `end_tick` is the first tick after the section.
 pub data Clip {
   name: Name,
   ticks_per_step: Int,
@@ -16,11 +20,14 @@ pub data Clip {
   events: List<Event>,
 }
 
+// A file in version 1 of the format has no place.
+pub data SectionFile { place: Place?, clip: Clip }
+
 // Lines are numbered from 1.
 pub data FormatError { line_number: Int, problem: FormatProblem }
 
 pub table FormatProblem | message: Str {
-  unknown_version       | "only version 1 of the format can be read"
+  unknown_version       | "only versions 1 and 2 of the format can be read"
   unexpected_line       | "this line doesn't belong here"
   cut_short             | "the file stops before its end line is complete"
   bad_number            | "a number is malformed or out of range"
@@ -57,22 +64,60 @@ pub spec fn Clip.has_whole_steps(self) -> Bool {
 // The part of a file that hasn't been read, and the number of the last line that has.
 type Input { rest: [u8], line_number: Int = 0 }
 
-pub fn parse(bytes: [u8]) -> Clip fails FormatError {
-  claim every section: Section {
-    if bytes == file_bytes(section) { succeeds and result.is_copy_of(section) }
+pub fn parse(bytes: [u8]) -> SectionFile fails FormatError {
+  claim every place: Place? {
+    every section: Section {
+      if bytes == file_bytes(place, section) {
+        succeeds and result.place == place and result.clip.is_copy_of(section)
+      }
+    }
   }
 
   // Even a file that someone has edited can't give ticks that make no sense.
-  claim if succeeds { result.is_in_order() and result.has_whole_steps() }
+  claim if succeeds { result.clip.is_in_order() and result.clip.has_whole_steps() }
 
   var input = Input { rest: bytes }
-  (name, ticks_per_step, start_tick) = input.head()
+  place = input.place()
+  SectionFile { place, clip: input.clip() }
+}
+
+// Reads the version, and the lines that say which song the file is from.
+fn Input.place(edit self) -> Place? fails FormatError {
+  claim every place: Place? {
+    if (old @rest).starts_with(place_bytes(place)) {
+      succeeds and result == place and old @rest == place_bytes(place) + @rest
+    }
+  }
+
+  version = @value_of("polymeter")
+  if version == "1" { return none }
+  if version != "2" { @reject(:unknown_version) }
+
+  digits = @value_of("song")
+  song_id = SongId.of(digits.utf8() else @reject(:bad_number)) else @reject(:bad_number)
+  section_count = @number_of("section-count", least: 1)
+  number = @number_of("section-number", least: 1)
+  if number > section_count { @reject(:bad_number) }
+  Place { song_id, number, section_count }
+}
+
+// Reads the rest of the file.
+fn Input.clip(edit self) -> Clip fails FormatError {
+  spec bytes = old @rest
+
+  claim every section: Section {
+    if bytes == section_bytes(section) { succeeds and result.is_copy_of(section) }
+  }
+
+  claim if succeeds { result.is_in_order() and result.has_whole_steps() }
+
+  (name, ticks_per_step, start_tick) = @head()
   prove every section: Section {
-    if bytes == file_bytes(section) {
+    if bytes == section_bytes(section) {
       start_tick == section.start_step * section.grid.ticks_per_step
-        and input.rest
+        and @rest
           == events_before(section, section.end_step).flat_map(event_bytes) + end_bytes(section)
-        and are_next(input.rest, events_before(section, section.end_step), start_tick)
+        and are_next(@rest, events_before(section, section.end_step), start_tick)
         and events_before(section, section.end_step).size <= bytes.size
     }
   } by {
@@ -80,19 +125,19 @@ pub fn parse(bytes: [u8]) -> Clip fails FormatError {
     no_line_is_empty(events_before(section, section.end_step))
   }
 
-  events = input.events(start_tick)
-  end_tick = input.number_of("end", least: 0)
-  if end_tick <= (events.last()?.tick else start_tick) { input.reject(:out_of_order) }
-  if end_tick % ticks_per_step != 0 { input.reject(:between_steps) }
-  if not input.rest.is_empty() {
-    input.line_number += 1
-    input.reject(:unexpected_line)
+  events = @events(start_tick)
+  end_tick = @number_of("end", least: 0)
+  if end_tick <= (events.last()?.tick else start_tick) { @reject(:out_of_order) }
+  if end_tick % ticks_per_step != 0 { @reject(:between_steps) }
+  if not @rest.is_empty() {
+    @line_number += 1
+    @reject(:unexpected_line)
   }
 
   Clip { name, ticks_per_step, start_tick, end_tick, events }
 }
 
-// Reads the lines before the events, and returns the name, the ticks per step and the start tick.
+// Reads the section's name, its ticks per step and its start tick.
 fn Input.head(edit self) -> (Name, Int, Int) fails FormatError {
   claim every section: Section {
     if (old @rest).starts_with(head_bytes(section)) {
@@ -104,7 +149,6 @@ fn Input.head(edit self) -> (Name, Int, Int) fails FormatError {
 
   claim if succeeds { result.1 >= 1 and result.2 % result.1 == 0 }
 
-  if @value_of("polymeter") != "1" { @reject(:unknown_version) }
   name = @name_of("section")
   ticks_per_step = @number_of("ticks-per-step", least: 1)
   start_tick = @number_of("start", least: 0)

@@ -1,6 +1,11 @@
 const sample = "polymeter 1\nsection verse 1\nticks-per-step 24\nstart 96\n"
   + "loop 96 kick\nhit 96 kick\nhit 128 hi-hat é\nend 192\n"
 
+const id = "0123456789abcdef".repeat(4)
+
+const placed_sample =
+  sample.replace("polymeter 1\n", "polymeter 2\nsong {id}\nsection-count 3\nsection-number 2\n")
+
 fn problem_with(bytes: [u8]) -> (Int, FormatProblem)? {
   _ = parse(bytes) catch e { return (e.line_number, e.problem) }
   none
@@ -11,7 +16,7 @@ fn problem_after(part: Str, replacement: Str) -> (Int, FormatProblem)? {
 }
 
 test "a file is read with either kind of line break" {
-  expect parse(sample.replace("\n", each("\n", "\r\n"))) == Clip {
+  expect parse(each(sample, placed_sample).replace("\n", each("\n", "\r\n"))).clip == Clip {
     name: "verse 1",
     ticks_per_step: 24,
     start_tick: 96,
@@ -24,9 +29,27 @@ test "a file is read with either kind of line break" {
   }
 }
 
+test "only version 2 gives a file's place in its song" {
+  expect parse(sample).place is none
+  expect parse(placed_sample.replace("\n", each("\n", "\r\n"))).place
+    == Place { song_id: id, number: 2, section_count: 3 }
+}
+
+test "a damaged place is reported by its line" {
+  expect problem_after("polymeter 1", "polymeter 2") == (2, :unexpected_line)
+  expect problem_with(placed_sample.replace("polymeter 2", "polymeter 1")) == (2, :unexpected_line)
+  expect problem_with(placed_sample.replace(id, each("", id[1..], id + "0", "g" + id[1..])))
+    == (2, :bad_number)
+  expect problem_with(placed_sample.replace("count 3", "count 0")) == (3, :bad_number)
+  expect problem_with(placed_sample.replace("number 2", each("number 0", "number 4")))
+    == (4, :bad_number)
+  expect problem_with(placed_sample.replace("number 2", "number 3")) is none
+}
+
 test "a file that's cut short anywhere is refused" {
-  for size in 0..sample.size {
-    expect parse(sample.bytes[..size]) fails FormatError { problem: :cut_short, .. }
+  file = each(sample, placed_sample)
+  for size in 0..file.size {
+    expect parse(file.bytes[..size]) fails FormatError { problem: :cut_short, .. }
   }
 }
 
@@ -51,7 +74,7 @@ fn rest_ending_at(end_tick: Int) -> Text {
 
 test "a section with no events still has to end after it starts" {
   expect problem_with(rest_ending_at(each(0, 50, 95, 96))) == (5, :out_of_order)
-  expect parse(rest_ending_at(97))
+  expect parse(rest_ending_at(97)).clip
     == Clip { name: "rest", ticks_per_step: 1, start_tick: 96, end_tick: 97, events: [] }
 }
 
@@ -62,14 +85,14 @@ test "a file is read exactly if its ticks ascend inside its section" {
   lines = ticks.map(tick => "hit {tick} kick\n").join("")
   file = "polymeter 1\nsection a\nticks-per-step 1\nstart {start}\n{lines}end {end}\n"
   if start < end and ticks.is_sorted() and ticks.all(tick => start <= tick < end) {
-    expect parse(file).events.map(event => event.tick) == ticks
+    expect parse(file).clip.events.map(event => event.tick) == ticks
   } else {
     expect parse(file) fails FormatError { problem: :out_of_order, .. }
   }
 }
 
 test "a damaged line is reported by its number" {
-  expect problem_after("polymeter 1", "polymeter 2") == (1, :unknown_version)
+  expect problem_after("polymeter 1", "polymeter 3") == (1, :unknown_version)
   expect problem_after("section", "chapter") == (2, :unexpected_line)
   expect problem_after("verse 1", "") == (2, :bad_name)
   expect problem_after("step 24", "step 0") == (3, :bad_number)

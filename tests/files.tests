@@ -22,7 +22,10 @@ test "the format, worked by hand" {
   song_of(["intro", "verse 1"]).write(fake_folder())
   expect file_names() == ["section-001.drums", "section-002.drums"]
   expect fake_folder().readable.read_text("section-002.drums") == """
-    polymeter 1
+    polymeter 2
+    song 752271e4a3ab27c4ec1d280cd00435c2e7690329bdb9f7995005433a286d8f88
+    section-count 2
+    section-number 2
     section verse 1
     ticks-per-step 24
     start 96
@@ -34,6 +37,14 @@ test "the format, worked by hand" {
     end 192
 
     """
+}
+
+test "writing the same song again gives the same bytes" {
+  song_of(["intro", "outro"]).write(fake_folder())
+  before = copy Fs.files
+  other_song_of(["a", "b", "c"]).write(fake_folder())
+  song_of(["intro", "outro"]).write(fake_folder())
+  expect Fs.files == before
 }
 
 test "a section's name doesn't choose its file" {

@@ -1,0 +1,31 @@
+import ./grid { Grid }
+import ./pattern { Pattern }
+import ./section { plan }
+
+// These names could be taken for other parts of the text that's digested.
+const names: List<Text> = ["a", "x", "a steps x", "pattern a", "ends 4"]
+
+test "songs that differ in any way have different ids" {
+  var pattern_lists: List<List<Pattern>> = [[]]
+  for name in names {
+    for steps in ["x", ".", "x.", ".x", "x.x."] {
+      (pattern, other) = (Pattern.parse(name, steps), Pattern.parse("other", "x"))
+      pattern_lists.append([[pattern], [pattern, other], [other, pattern]])
+    }
+  }
+
+  var songs = List<List<Section>>()
+  for grid in [Grid(24, 1, 12), Grid(24, 11, 2), Grid(24, 1, 2), Grid(241, 1, 2), Grid(24, 1, 4)] {
+    for name in names {
+      for patterns in pattern_lists {
+        for bars in 1..=2 {
+          first = plan(name, grid, patterns, :bars(bars), start_step: 0)
+          songs.push([first])
+          songs.push([first, plan("a", grid, [], :bars(1), first.end_step)])
+        }
+      }
+    }
+  }
+
+  expect Set.of(songs.map(song => song_id(song))).size == songs.size
+}
