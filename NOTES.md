@@ -2,8 +2,6 @@
 
 ## Open questions about the spec
 - **Does a pattern start again with each section?** SPEC.md wants loop boundaries on multiples of a pattern's length "however long the chain". A 7-step pattern that restarted after one bar would loop at steps 16, 23 and 30, which aren't multiples of 7. So nothing restarts. Every pattern is locked to the song's clock, and one that enters late comes in partway through its loop. So a section that plays until it realigns can be very short: after 26 bars, 7 over 4 over 5 lasts 4 steps, and not 140.
-- **Should a song be replaced all at once?** Today only each file is. A write that fails, even just at the grant's size limit, has already replaced the earlier sections. Two writes at once can both succeed, and leave a mix of the songs with some sections missing. `read_section` can't tell. Preventing that takes a lock file and a staging folder, and noticing it takes a song id in the format. SPEC.md asks only for one file per section, so there's neither.
-- **Should a file that's been changed be refused?** Today it's read if its ticks make sense, so that it can be edited by hand. A lost line, a moved hit or loop boundary, or a file copied over another section's goes unnoticed. A checksum and a section number in the format would catch those, and rule out editing.
 - **Should `write` clear up after a write that was killed?** That leaves a hidden file, as large as what had been written, until the same section is saved again. If the song has become shorter, it stays. Stet doesn't let an untrusted package ask which files those are, so for now the sequencer has to call `file_changes.remove_temps`.
 
 ## Rules that must always hold
@@ -14,6 +12,8 @@
 5. The events in a file are in ascending tick order.
 6. A file reads back as exactly the events that were written.
 7. Nothing is written outside the folder that I granted.
+8. Whatever writes failed or overlapped, reading a whole song gives me all of one song that was written, or refuses.
+9. After a write that succeeds, with nothing else changing the folder, reading the whole song gives exactly its sections and events.
 
 ## Other rules
 - A name can be any text that isn't empty and has no CR or LF. Other separators, such as U+2028, are allowed, so a reader has to split lines at LF alone. Sections may share a name, but the patterns in one section may not.
@@ -23,7 +23,10 @@
 - Within a step, the boundaries come before the hits, each in the order that the patterns were given.
 - `Pattern.parse` also takes a capital X as a hit, and refuses anything but that, x and a dot.
 - The folder is created if it's missing. Writing a song with no sections removes every section file.
-- Only a file that's named exactly as `file_name` gives is removed. On a disk that ignores case, one that's been renamed to Section-002.drums stays, and `read_section` still finds it.
-- A folder that's named like a section's file is never removed. `write` fails if the song needs that name.
+- Only a file that's named exactly as `file_name` gives is removed. On a disk that ignores case, one that's been renamed to Section-002.drums stays, and `read_section` still finds it. So does `read_song` if it's looking for that section, as it always is for the first. A renamed first section therefore outlasts a song with no sections, which is a limit of rule 9.
+- A folder that's named like a section's file is never removed. `write` fails if the song needs that name, and `read_song` says that the file is missing.
 - If a section's file is a symbolic link, `write` fails as denied, wherever the link leads. One that's numbered past the song's end is removed, and what it leads to is kept. `read_section` is denied a link that leads out of the folder.
+- `read_song` refuses a song that doesn't start at tick 0, or whose files differ in their ticks per step. It counts a link past the song's end as a leftover, and fails if the folder itself is missing.
+- The first file says which song the folder holds. So if that's the odd one out, the refusal names the second.
+- Songs that differ in their grid, or in any name, pattern or length, are different songs, even if they sound the same.
 - The reader accepts CR LF. It refuses a file that's cut short, that goes on after its end line, that doesn't end after it starts, that starts or ends between two steps, or whose ticks go backward or leave the section, and says on which line.

@@ -27,8 +27,8 @@ fn main() {
   folder = grants.writable("song").with_max_file_size(100_000_000)
   song.write(folder)
 
-  clip = polymeter.read_section(folder.readable, 1)
-  Console.print("{clip.name} starts at tick {clip.start_tick}")  // breakdown starts at tick 3360
+  clips = polymeter.read_song(folder.readable)
+  Console.print("{clips[1].name} is at tick {clips[1].start_tick}")  // breakdown is at tick 3360
 }
 ```
 
@@ -40,11 +40,17 @@ fn main() {
 | `song.sections[i].events()` | Returns all of a section's events. Its `start_step` and `end_step` tell you its length first. |
 | `song.sections[i].events_at(step)` | Returns one step's events, for live playback. It panics unless the step is in the section. |
 | `song.write(folder)` | Saves the sections as section-001.drums, section-002.drums and so on, and removes any higher-numbered ones. |
-| `read_section(folder.readable, i)` | Reads back the file for `song.sections[i]`, which `file_name(i)` names. |
+| `read_song(folder.readable)` | Reads back every section in order, or refuses if the folder isn't one whole song. |
+| `read_section(folder.readable, i)` | Reads back the file for `song.sections[i]`, which `file_name(i)` names. It can't tell which song that's from. |
 
 Steps and ticks count from 0 at the start of the song, and every pattern follows that clock. A new section doesn't restart its patterns, and `:until_realigned` plays to the next step on which they all begin a loop. Bar lines fall on the multiples of the bar's length, wherever sections begin or end. A step is off-beat if its place in its bar, counted from 0, is odd. So a downbeat is never swung, and hits on the same step always sound together.
 
-Writing takes time for every step, even a silent one, unless the section has no patterns. It holds one step in memory at a time. `events()` and `read_section` hold a whole section.
+Writing takes time for every step, even a silent one, unless the section has no patterns. It holds one step in memory at a time. `events()` and `read_section` hold a whole section, and `read_song` a whole song.
+
+## When a write goes wrong
+Each file is replaced all at once, but a song isn't. A write that fails or is killed, or two at once, can leave files from two songs, and a read during a write can meet both. `read_song` then fails with a `SongError`. Its `file` is the first that's missing, is damaged or doesn't belong with those before it, and its `problem` says which. Writing the song again mends the folder. A file that's there but can't be read fails with an `io.Error` that names it.
+
+A folder with no section files reads as a song with no sections. That includes a new folder whose first write hasn't saved a section.
 
 ## The file format
     polymeter 2
@@ -63,7 +69,9 @@ Writing takes time for every step, even a silent one, unless the section has no 
 
 A file is UTF-8, and every line ends with a line break. `song` is the same in all of a song's files. It's a SHA-256 digest of the song's grid, sections and patterns, so writing the same song twice gives the same bytes. `section-number` counts from 1 to `section-count`. `loop` marks where a pattern begins a loop, and is never swung. `hit` is a note, with its swing applied. Each has a tick, and then the pattern's name, which is the rest of the line. `end` is the first tick after the section.
 
-A file that begins `polymeter 1` lacks the next three lines. `read_section` still reads it.
+A file that begins `polymeter 1` lacks the next three lines. `read_section` still reads it, but `read_song` can't tell whose it is, and says to write the song again.
+
+You can delete or move a file's hits by hand. It's still read, alone or in its song, if its ticks make sense.
 
 ## What's proved
 For every song whose ticks fit in an Int:
@@ -79,7 +87,8 @@ For every song whose ticks fit in an Int:
 The proofs about files stop at the calls to the grant, and don't cover what the disk then holds, or the hidden file that the grant saves through. So these are only tested:
 - That a section's text is handed to its save unchanged, and is what a later read finds. The tests include a chain of 1,001 sections, and on a real disk, a section of 1.7 million events.
 - That `write` succeeds when the disk works, creates a missing folder, and soon ends under a size limit, however long the section is.
-- That a file stays whole through a crash, a failing disk, a second writer or a reader, and that writing again mends the song. The song as a whole isn't protected: a failed write, or two at once, can leave sections from both songs.
+- That a file stays whole through a crash, a failing disk, a second writer or a reader, and that writing again mends the song.
+- That `read_song` gives all of one song that was written, or refuses, whatever writes failed or overlapped, and gives exactly the song after a write that succeeds.
 - That the files' names and format are the ones above, that a file which is cut short or goes on after its end line is refused, and which error each mistake gets.
 
 The tests also compare whole songs with a drum machine that counts ticks one by one.

@@ -11,10 +11,11 @@ import io
 import system
 import ./src/event
 import ./src/grid
+import ./src/joining
 import ./src/name { is_name }
 import ./src/pattern
 import ./src/identity { Place, song_id }
-import ./src/reading
+import ./src/reading { SectionFile }
 import ./src/section
 import ./src/writing
 
@@ -31,6 +32,8 @@ pub type EventKind = event.EventKind
 pub type Clip = reading.Clip
 pub type FormatError = reading.FormatError
 pub type FormatProblem = reading.FormatProblem
+pub type SongError = joining.SongError
+pub type SongProblem = joining.SongProblem
 
 // A chain of sections on one grid. The patterns follow the song's clock, so one that's in two
 // sections plays straight across the join.
@@ -79,7 +82,7 @@ pub fn Song.add(edit self, name: Str, patterns: [Pattern], length: Length) fails
 
 // Saves each section in a file of its own, in place of any song that the folder held. The folder is
 // created if it's missing. Each file is replaced whole or not at all, but a failure can leave some
-// files from each song, so write it again before using them.
+// files from each song, which `read_song` refuses until it's written again.
 pub fn Song.write(self, folder: grants.Writable) fails io.Error uses files {
   claim never uses files except [grants.Writable.make_folders, save_section, remove_sections]
 
@@ -220,4 +223,61 @@ pub fn read_section(folder: grants.Readable, index: Size) -> Clip fails io.Error
   claim if succeeds { result.has_whole_steps() }
 
   reading.parse(folder.read(file_name(index))).clip
+}
+
+// Reads every section of the song in a folder, in order. It refuses unless the folder's section
+// files are all of one song. If there are none, that's a song with no sections.
+pub fn read_song(folder: grants.Readable) -> List<Clip> fails io.Error | SongError uses files.read {
+  // The song's own files are looked up by name. A listing can miss one that's being replaced, and
+  // on a disk that ignores case, it can spell one differently.
+  clips = if has_file(folder, file_name(0)) { read_sections(folder) } else { [] }
+  if first_file_from(folder, first: clips.size) is some(index) {
+    if clips.is_empty() { refuse(0, :missing) }
+    refuse(index, :past_the_end)
+  }
+
+  clips
+}
+
+// Reads the first section, and as many more as it says that its song has.
+fn read_sections(folder: grants.Readable) -> List<Clip> fails io.Error | SongError {
+  var clips = List<Clip>(), previous: Place? = none
+  while clips.size < (previous?.section_count else 1) {
+    file = read_file(folder, clips.size)
+    if joining.refusal(previous, clips, file) is some(problem) { refuse(clips.size, problem) }
+    previous = file.place
+    clips.push(take file.clip)
+  }
+
+  clips
+}
+
+fn read_file(folder: grants.Readable, index: Size) -> SectionFile fails io.Error | SongError {
+  bytes = folder.read(file_name(index)) catch error {
+    if error.reason is :missing | :is_folder { refuse(index, :missing) }
+    fail error
+  }
+
+  reading.parse(bytes) catch error { refuse(index, :damaged(error)) }
+}
+
+// The lowest index from `first` on that has a file in the folder.
+fn first_file_from(folder: grants.Readable, first: Size) -> Size? fails io.Error {
+  var lowest: Size? = none
+  for found in folder.list_names(".") {
+    if index_of_file(found) is some(index) and index >= first and has_file(folder, found) {
+      lowest = min(index, lowest else index)
+    }
+  }
+
+  lowest
+}
+
+// Like `write`, this takes anything but a folder for a file, even a link that leads nowhere.
+fn has_file(folder: grants.Readable, name: Str) -> Bool fails io.Error {
+  folder.stat(name) is some(stat) and stat.kind != :folder
+}
+
+fn refuse(index: Size, problem: SongProblem) -> never fails SongError {
+  fail SongError { file: file_name(index), problem }
 }

@@ -1,5 +1,5 @@
 // Layers a 7-step hi-hat over a 4-step kick and a 5-step clave, and writes the song to tmp/song.
-// Then it reads each file back and draws it.
+// Then it reads the song back and draws it.
 import grants
 import polymeter { Clip, Grid, Pattern, Song }
 
@@ -45,5 +45,5 @@ fn main() {
   song = compose()
   folder = grants.writable("tmp/song")
   song.write(folder)
-  for index in 0..song.sections.size { draw(polymeter.read_section(folder.readable, index)) }
+  for clip in polymeter.read_song(folder.readable) { draw(clip) }
 }

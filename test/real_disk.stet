@@ -3,7 +3,7 @@
 import file_details { make_symlink }
 import grants
 import io
-import polymeter { Grid, Pattern, Song, read_section }
+import polymeter { Grid, Pattern, Song, read_section, read_song }
 
 data Mismatch { expected: Text }
 
@@ -42,6 +42,7 @@ fn check_large_section(place: Path) {
   check(clip.end_tick == 323_323 * 24, "the section ends where its patterns realign")
   check(clip.events.size == 5 * 323_323 + 136_489, "every hit and loop is there")
   check(clip.events == song.sections[0].events(), "the events read back as they were written")
+  check(read_song(folder.readable) == [clip], "the whole song is that one section")
 }
 
 fn main() {

@@ -1,10 +1,10 @@
 import grants { fake_folder }
 import io
-import polymeter { FormatError, Grid, Name, Pattern, Song, read_section }
+import polymeter { FormatError, Grid, Name, Pattern, Song, read_section, read_song }
 import sim
 import system { FakeDisk }
 import tasks
-import ./helpers { clip_of }
+import ./helpers { clip_of, clips_of }
 
 with Fs, Disk, FileInfo, FileControl = FakeDisk.new()
 
@@ -69,6 +69,8 @@ fn expect_reads_back(song: Song) {
   for index, section in song.sections {
     expect read_section(fake_folder().readable, index) == clip_of(section)
   }
+
+  expect read_song(fake_folder().readable) == clips_of(song)
 }
 
 test "any name reads back" (name: Name) {

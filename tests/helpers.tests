@@ -1,5 +1,4 @@
-import grants
-import polymeter { Clip, Section, Song, read_section }
+import polymeter { Clip, Section, Song }
 
 pub fn clip_of(section: Section) -> Clip {
   Clip {
@@ -12,13 +11,3 @@ pub fn clip_of(section: Section) -> Clip {
 }
 
 pub fn clips_of(song: Song) -> List<Clip> { song.sections.map(clip_of) }
-
-// All that a sequencer can do so far is read sections until one is missing.
-pub fn read_song(folder: grants.Readable) -> List<Clip> {
-  var clips = List<Clip>()
-  while folder.exists(polymeter.file_name(clips.size)) {
-    clips.push(read_section(folder, clips.size))
-  }
-
-  clips
-}

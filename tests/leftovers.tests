@@ -4,7 +4,7 @@
 import file_details { make_symlink }
 import grants
 import io
-import polymeter { Grid, Song, file_name, read_section }
+import polymeter { Grid, Song, file_name, read_section, read_song }
 import system { FakeDisk }
 
 with Fs, Disk, FileInfo, FileControl = FakeDisk.new()
@@ -35,6 +35,7 @@ test "a write removes every old section, and no folder" {
   song.write(folder)
 
   expect read_section(folder.readable, 0).name == "new"
+  expect read_song(folder.readable).map(clip => clip.name) == ["new"]
   expect io.read_text("song/takes/first") == old_section
   for at, leftover in leftovers {
     name = file_name(1 + at)

@@ -3,7 +3,7 @@
 import file_details { make_symlink }
 import grants
 import io
-import polymeter { Grid, Pattern, Song, read_section }
+import polymeter { Grid, Pattern, Song, read_section, read_song }
 import system { FakeDisk }
 
 with Fs, Disk, FileInfo, FileControl = FakeDisk.new()
@@ -47,6 +47,11 @@ test "a section isn't read through a link that leads out of the folder" {
   make_symlink("../outside/section-001.drums", at: "song/section-001.drums")
   expect io.read_text(Path.any_links("song/section-001.drums")).contains("section private\n")
   expect read_section(folder.readable, 0) fails io.Error { reason: :denied, .. }
+  expect read_song(folder.readable) fails io.Error {
+    path: "section-001.drums",
+    reason: :denied,
+    ..,
+  }
 }
 
 test "an old section that's a link is removed, and what it leads to is kept" {

@@ -2,11 +2,11 @@
 // refuses. The songs here are nearly alike, since their mixes are the hardest to notice.
 
 import grants { fake_folder }
-import polymeter { Grid, Pattern, Song, file_name }
+import polymeter { Grid, Pattern, Song, file_name, read_song }
 import sim
 import system { FakeDisk }
 import tasks
-import ./helpers { clips_of, read_song }
+import ./helpers { clips_of }
 
 with Fs, Disk, FileInfo, FileControl = FakeDisk.new()
 
