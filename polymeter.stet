@@ -228,6 +228,18 @@ pub fn read_section(folder: grants.Readable, index: Size) -> Clip fails io.Error
 // Reads every section of the song in a folder, in order. It refuses unless the folder's section
 // files are all of one song. If there are none, that's a song with no sections.
 pub fn read_song(folder: grants.Readable) -> List<Clip> fails io.Error | SongError uses files.read {
+  claim never uses files except [has_file, read_sections, first_file_from]
+
+  // The result is what `read_sections` gave, and is only empty if there's no first file.
+  claim if succeeds {
+    (last read_sections returned sections and result == sections)
+      or (result.is_empty() and has_file(name: file_name(0)) returned false)
+  }
+
+  // No section file is left over, and it has no other reason of its own to refuse.
+  claim if succeeds { first_file_from(first: result.size) returned none }
+  claim if fails SongError(_) { read_sections failed _ or first_file_from returned some(_) }
+
   // The song's own files are looked up by name. A listing can miss one that's being replaced, and
   // on a disk that ignores case, it can spell one differently.
   clips = if has_file(folder, file_name(0)) { read_sections(folder) } else { [] }
@@ -241,8 +253,53 @@ pub fn read_song(folder: grants.Readable) -> List<Clip> fails io.Error | SongErr
 
 // Reads the first section, and as many more as it says that its song has.
 fn read_sections(folder: grants.Readable) -> List<Clip> fails io.Error | SongError {
+  claim never uses files except [read_file]
+
+  // However the files of some songs are mixed up, and even if they change as it reads, the result
+  // is all of one of those songs. Keeping them by id supposes that no two have the same one.
+  claim every written: Map<Text, Song> {
+    if succeeds and are_reads_from(written) {
+      any _, song in written { are_copy_of(result, song) }
+    }
+  }
+
+  // If a song's files are all in place, and can be read, the result is that song.
+  claim every song: Song {
+    every id: Text {
+      if song.sections.size >= 1 and are_reads_in_place(song, id) {
+        (succeeds and are_copy_of(result, song))
+          or any read_file(_, index) failed _ { index < song.sections.size }
+      }
+    }
+  }
+
+  // Even if the files have been edited, the sections' ticks make sense, and join up.
+  claim if succeeds { result.size >= 1 and joining.are_joined(result) }
+  claim if succeeds {
+    every clip in result { clip.is_in_order() and clip.has_whole_steps() }
+  }
+
   var clips = List<Clip>(), previous: Place? = none
   while clips.size < (previous?.section_count else 1) {
+    invariant (previous?.number else 0) == clips.size
+    invariant every written: Map<Text, Song> {
+      if are_reads_from(written) and previous is some(place) {
+        written.get(place.song_id) is some(song)
+          and song.sections.size == place.section_count
+          and are_start_of(clips, song)
+      }
+    }
+
+    invariant every song: Song {
+      every id: Text {
+        if song.sections.size >= 1 and are_reads_in_place(song, id) and previous is some(place) {
+          place.song_id == id
+            and song.sections.size == place.section_count
+            and are_start_of(clips, song)
+        }
+      }
+    }
+
     file = read_file(folder, clips.size)
     if joining.refusal(previous, clips, file) is some(problem) { refuse(clips.size, problem) }
     previous = file.place
@@ -252,7 +309,61 @@ fn read_sections(folder: grants.Readable) -> List<Clip> fails io.Error | SongErr
   clips
 }
 
+spec fn are_copy_of(clips: [Clip], song: Song) -> Bool {
+  clips.size == song.sections.size and are_start_of(clips, song)
+}
+
+spec fn are_start_of(clips: [Clip], song: Song) -> Bool {
+  clips.size <= song.sections.size
+    and every at, clip in clips { clip.is_copy_of(song.sections[at]) }
+}
+
+// Whether each file that's been read is one that was written for one of these songs.
+spec fn are_reads_from(songs: Map<Text, Song>) -> Bool {
+  every read_file returned file {
+    file.place is some(place) and songs.get(place.song_id) is some(song) and is_from(file, song)
+  }
+}
+
+// Whether each of this song's names that's been read held the file that was written under it.
+spec fn are_reads_in_place(song: Song, id: Str) -> Bool {
+  every read_file(_, index) returned file {
+    if index < song.sections.size {
+      file.place is some(place)
+        and place.song_id == id
+        and place.number == index + 1
+        and is_from(file, song)
+    }
+  }
+}
+
+spec fn is_from(file: SectionFile, song: Song) -> Bool {
+  file.place is some(place)
+    and place.section_count == song.sections.size
+    and file.clip.is_copy_of(song.sections[place.number - 1])
+}
+
 fn read_file(folder: grants.Readable, index: Size) -> SectionFile fails io.Error | SongError {
+  // As in `read_section`, it makes one read, and a section's text gives that section and its place.
+  claim never uses files except [grants.Readable.read]
+  claim grants.Readable.read.calls.size == 1
+  claim before grants.Readable.read(_, file, max_bytes) {
+    file == file_name(index) and max_bytes == system.no_limit
+  }
+
+  claim every grants.Readable.read returned bytes {
+    every place: Place? {
+      every written: Section {
+        if bytes == writing.file_bytes(place, written) {
+          succeeds and result.place == place and result.clip.is_copy_of(written)
+        }
+      }
+    }
+  }
+
+  claim if succeeds { grants.Readable.read returned _ }
+  claim if succeeds { result.clip.is_in_order() and result.clip.has_whole_steps() }
+
   bytes = folder.read(file_name(index)) catch error {
     if error.reason is :missing | :is_folder { refuse(index, :missing) }
     fail error
@@ -263,8 +374,24 @@ fn read_file(folder: grants.Readable, index: Size) -> SectionFile fails io.Error
 
 // The lowest index from `first` on that has a file in the folder.
 fn first_file_from(folder: grants.Readable, first: Size) -> Size? fails io.Error {
+  claim before grants.Readable.list_names(_, listed) { listed == "." }
+  claim if succeeds and result is some(index) {
+    index >= first and has_file(name: file_name(index)) returned true
+  }
+
+  claim if succeeds {
+    last grants.Readable.list_names returned names and is_none_before(result, first, names)
+  }
+
   var lowest: Size? = none
-  for found in folder.list_names(".") {
+  names = folder.list_names(".")
+  for at, found in names {
+    invariant if lowest is some(index) {
+      index >= first and has_file(name: file_name(index)) returned true
+    }
+
+    invariant is_none_before(lowest, first, names[..at])
+
     if index_of_file(found) is some(index) and index >= first and has_file(folder, found) {
       lowest = min(index, lowest else index)
     }
@@ -273,8 +400,24 @@ fn first_file_from(folder: grants.Readable, first: Size) -> Size? fails io.Error
   lowest
 }
 
+// Whether none of the names is a section's file from the index `first` up to `end`, if there is
+// one.
+spec fn is_none_before(end: Size?, first: Int, names: [Text]) -> Bool {
+  every found in names {
+    if index_of_file(found) is some(index) and first <= index < (end else index + 1) {
+      has_file(name: found) returned false
+    }
+  }
+}
+
 // Like `write`, this takes anything but a folder for a file, even a link that leads nowhere.
 fn has_file(folder: grants.Readable, name: Str) -> Bool fails io.Error {
+  claim before grants.Readable.stat(_, asked) { asked == name }
+  claim if succeeds {
+    last grants.Readable.stat returned stat
+      and result == (stat is not none and stat?.kind != :folder)
+  }
+
   folder.stat(name) is some(stat) and stat.kind != :folder
 }
 

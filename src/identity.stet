@@ -27,5 +27,6 @@ pub fn song_id(sections: [Section]) -> SongId {
     }
   }
 
+  // allow(slow-guard): it tests 64 digits, once for each write.
   codec.hex(hash.digest())
 }

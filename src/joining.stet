@@ -29,6 +29,13 @@ SongError is Shown {
   }
 }
 
+// Each section starts where the last one ended, and the first at tick 0.
+pub spec fn are_joined(clips: [Clip]) -> Bool {
+  every at, clip in clips {
+    clip.start_tick == if at == 0 { 0 } else { clips[at - 1].end_tick }
+  }
+}
+
 // Returns why a file can't be a song's next section, or none if it can. `clips` are the sections so
 // far, and `previous` is the last one's place.
 pub fn refusal(previous: Place?, clips: [Clip], file: SectionFile) -> SongProblem? {

@@ -93,12 +93,23 @@ fn Input.place(edit self) -> Place? fails FormatError {
   if version == "1" { return none }
   if version != "2" { @reject(:unknown_version) }
 
-  digits = @value_of("song")
-  song_id = SongId.of(digits.utf8() else @reject(:bad_number)) else @reject(:bad_number)
+  song_id = @song_id()
   section_count = @number_of("section-count", least: 1)
   number = @number_of("section-number", least: 1)
   if number > section_count { @reject(:bad_number) }
   Place { song_id, number, section_count }
+}
+
+fn Input.song_id(edit self) -> SongId fails FormatError {
+  claim every id: SongId {
+    if (old @rest).starts_with(line_bytes("song", id)) {
+      succeeds and result == id and old @rest == line_bytes("song", id) + @rest
+    }
+  }
+
+  value = @value_of("song")
+  digits = value.utf8() else @reject(:bad_number)
+  SongId.of(digits) else @reject(:bad_number)
 }
 
 // Reads the rest of the file.
