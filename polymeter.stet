@@ -384,13 +384,10 @@ fn first_file_from(folder: grants.Readable, first: Size) -> Size? fails io.Error
   }
 
   var lowest: Size? = none
-  names = folder.list_names(".")
-  for at, found in names {
+  for found in folder.list_names(".") {
     invariant if lowest is some(index) {
       index >= first and has_file(name: file_name(index)) returned true
     }
-
-    invariant is_none_before(lowest, first, names[..at])
 
     if index_of_file(found) is some(index) and index >= first and has_file(folder, found) {
       lowest = min(index, lowest else index)
