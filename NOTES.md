@@ -23,7 +23,7 @@
 - Within a step, the boundaries come before the hits, each in the order that the patterns were given.
 - `Pattern.parse` also takes a capital X as a hit, and refuses anything but that, x and a dot.
 - The folder is created if it's missing. Writing a song with no sections removes every section file.
-- Only a file that's named exactly as `file_name` gives is removed. On a disk that ignores case, one that's been renamed to Section-002.drums stays, and `read_section` still finds it. So does `read_song` if it's looking for that section, as it always is for the first. A renamed first section therefore outlasts a song with no sections, which is a limit of rule 9.
+- Only a file that's named exactly as `file_name` gives is removed. On a disk that ignores case, one that's been renamed to Section-002.drums stays, and `read_section` still finds it. `read_song` ignores it if it's past the song's end. The first section's file is removed however it's spelled, since it would otherwise be read as a song.
 - A folder that's named like a section's file is never removed. `write` fails if the song needs that name, and `read_song` says that the file is missing.
 - If a section's file is a symbolic link, `write` fails as denied, wherever the link leads. One that's numbered past the song's end is removed, and what it leads to is kept. `read_section` is denied a link that leads out of the folder.
 - `read_song` refuses a song that doesn't start at tick 0, or whose files differ in their ticks per step. It counts a link past the song's end as a leftover, and fails if the folder itself is missing.

@@ -152,6 +152,10 @@ fn remove_sections(folder: grants.Writable, first: Size) fails io.Error {
     }
   }
 
+  // `read_song` looks for the first file by name, so it has to go even if a disk that ignores case
+  // would list it as Section-001.drums.
+  if first == 0 and not is_folder(folder.readable, file_name(0)) { folder.remove(file_name(0)) }
+
   listed = folder.readable.list_names(".")
   for at, found in listed {
     invariant every done in listed[..at] {

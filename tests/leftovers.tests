@@ -45,6 +45,12 @@ test "a write removes every old section, and no folder" {
   }
 }
 
+test "a song with no sections keeps a folder that has the first section's name" {
+  leave(each(:empty_folder, :full_folder), file_name(0))
+  Song(Grid(24)).write(grants.writable("song"))
+  expect Fs.is_folder("song/section-001.drums") and read_song(grants.readable("song")) == []
+}
+
 test "a write fails if a folder has a name that the song needs, and keeps the folder" {
   leave(each(:empty_folder, :full_folder), file_name(0))
   before = copy Fs.files

@@ -166,7 +166,7 @@ test "a link past the song's end is a leftover, wherever it leads" {
 test "on a disk that ignores case, a song is read whole however its files are spelled" {
   Fs.ignores_case = true
   Fs.write_file(each("Section-001.drums", "Section-002.drums"), "")
-  song = song_of("kick", [("x...", 1), ("x.x.", 1)][..each(1, 2)])
+  song = song_of("kick", [("x...", 1), ("x.x.", 1)][..each(0..=2)])
   song.write(fake_folder())
   expect read_song(fake_folder().readable) == clips_of(song)
 }
