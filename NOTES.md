@@ -1,9 +1,5 @@
 # Notes
 
-## Open questions about the spec
-- **Does a pattern start again with each section?** SPEC.md wants loop boundaries on multiples of a pattern's length "however long the chain". A 7-step pattern that restarted after one bar would loop at steps 16, 23 and 30, which aren't multiples of 7. So nothing restarts. Every pattern is locked to the song's clock, and one that enters late comes in partway through its loop. So a section that plays until it realigns can be very short: after 26 bars, 7 over 4 over 5 lasts 4 steps, and not 140.
-- **Should `write` clear up after a write that was killed?** That leaves a hidden file, as large as what had been written, until the same section is saved again. If the song has become shorter, it stays. Stet doesn't let an untrusted package ask which files those are, so for now the sequencer has to call `file_changes.remove_temps`.
-
 ## Rules that must always hold
 1. A pattern's loops begin exactly on the multiples of its length in ticks, however long the song is.
 2. Swing delays only the off-beat steps of a bar, never its first, and never as far as the next step.
@@ -16,6 +12,7 @@
 9. After a write that succeeds, with nothing else changing the folder, reading the whole song gives exactly its sections and events.
 
 ## Other rules
+- Patterns follow the song's clock, so one that enters late comes in partway through its loop. A section that plays until it realigns can therefore be very short: after 26 bars, 7 over 4 over 5 lasts 4 steps, and not 140.
 - A name can be any text that isn't empty and has no CR or LF. Other separators, such as U+2028, are allowed, so a reader has to split lines at LF alone. Sections may share a name, but the patterns in one section may not.
 - A section with no patterns is a rest, and has to be measured in bars.
 - A section that plays until it realigns needn't end on a bar line or an on-beat step. The next one's length in bars is counted from where it ended, but the bar lines don't move.

@@ -52,6 +52,8 @@ Each file is replaced all at once, but a song isn't. A write that fails or is ki
 
 A folder with no section files reads as a song with no sections. That includes a new folder whose first write hasn't saved a section.
 
+A write that's killed leaves a hidden file, such as `.section-001.drums.dabf5ab01e9f8719.saving~`, as large as what had been written. `read_song` ignores it, and clearing it up is your program's job. Import `file_changes`, and call `file_changes.remove_temps("song")` with the folder's path, at startup or after a write. That leaves a save that's still running alone, and fails if the folder is missing.
+
 ## The file format
     polymeter 2
     song 752271e4a3ab27c4ec1d280cd00435c2e7690329bdb9f7995005433a286d8f88

@@ -1,6 +1,7 @@
 // Whatever is already in the folder under the names past a song's end, a write succeeds, no old
 // section can be read afterward, and nothing else is lost.
 
+import file_changes
 import file_details { make_symlink }
 import grants
 import io
@@ -58,4 +59,15 @@ test "a write fails if a folder has a name that the song needs, and keeps the fo
   song.add("new", [], :bars(1))
   expect song.write(grants.writable("song")) fails io.Error { reason: :is_folder, .. }
   expect Fs.is_folder("song/section-001.drums") and Fs.files == before
+}
+
+test "a killed write's hidden file is ignored, and is cleared up as README.md says" {
+  var song = Song(Grid(24))
+  song.add("new", [], :bars(1))
+  song.write(grants.writable("song"))
+  Fs.write_file("song/.section-002.drums.dabf5ab01e9f8719.saving~", "polymeter 2\n")
+  expect read_song(grants.readable("song")).size == 1
+  expect file_changes.remove_temps("song") == 1
+  expect io.list_names("song") == ["section-001.drums"]
+  expect file_changes.remove_temps("nowhere") fails io.Error { reason: :missing, .. }
 }
