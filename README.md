@@ -85,13 +85,13 @@ For every song whose ticks fit in an Int:
 - When `write` succeeds, it has saved every section to the file for its index, marked with the song's id, its number and the count of sections, and has removed each section file past the song's end that the folder listed, even if the song is empty. It never saves or removes any other file, and never removes what it finds to be a folder. No two sections share a file, and no file's name has a slash.
 - `read_section` reads the file for the index that it's given, and sets no size limit beyond the grant's. If that file holds a section's text, in either version of the format, it returns that section's name, ticks per step, start, end and events. A file doesn't hold the swing, the bar length or the patterns.
 - If each file that `read_song` reads was written for some song, and no two of those songs share an id, any sections that it gives are all of one of them. That holds however the files are mixed up or replaced as it reads. It only gives no sections if it found no section file.
-- If a song's files are all in place and can be read, and the folder lists no section file past them, `read_song` gives exactly that song. It never succeeds if it finds one past them.
+- If a song's files are all in place and can be read, and the folder lists no section file past them, `read_song` gives exactly that song or fails with an `io.Error`. It never succeeds if it finds one past them.
 - The sections that `read_song` gives start at tick 0 and join up, even if the files were edited.
 - No file, even an edited one, is read as events that are out of order or outside their section, or as a section that takes no time, or starts or ends between two steps. Other edits, such as a deleted or moved hit, aren't noticed.
 
 The proofs about files stop at the calls to the grant, and don't cover what the disk then holds, or the hidden file that the grant saves through. So these are only tested:
 - That a section's text is handed to its save unchanged, and is what a later read finds. The tests include a chain of 1,001 sections, and on a real disk, a section of 1.7 million events.
-- That `write` succeeds when the disk works, creates a missing folder, and soon ends under a size limit, however long the section is.
+- That `write` and `read_song` have no `io.Error` when the disk works. That `write` creates a missing folder, and soon ends under a size limit, however long the section is.
 - That a file stays whole through a crash, a failing disk, a second writer or a reader, and that writing again mends the song.
 - That `write` and `read_song` work together on a disk: after a write that succeeds, the song reads back, and after failed or overlapping ones, it's all of one song or is refused.
 - That songs which differ have different ids, which also rests on SHA-256, and that the same song gives the same bytes.

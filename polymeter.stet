@@ -243,6 +243,11 @@ pub fn read_song(folder: grants.Readable) -> List<Clip> fails io.Error | SongErr
   // No section file is left over, and it has no other reason of its own to refuse.
   claim if succeeds { first_file_from(first: result.size) returned none }
   claim if fails SongError(_) { read_sections failed _ or first_file_from returned some(_) }
+  claim before read_sections(_) { has_file(name: file_name(0)) returned true }
+  claim before first_file_from(_, first) {
+    (last read_sections returned sections and first == sections.size)
+      or (first == 0 and has_file(name: file_name(0)) returned false)
+  }
 
   // The song's own files are looked up by name. A listing can miss one that's being replaced, and
   // on a disk that ignores case, it can spell one differently.

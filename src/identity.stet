@@ -13,7 +13,8 @@ pub data Place { song_id: SongId, number: Int, section_count: Int }
 
 // Tells songs apart, and is the same each time that one is written. It digests all that decides a
 // song's files, and not the files themselves, so it's quick however long the song lasts, and
-// editing a file's hits leaves it in its song.
+// editing a file's hits leaves it in its song. If a later version of the package plays the same
+// patterns differently, it has to give them another id.
 pub fn song_id(sections: [Section]) -> SongId {
   // Each line begins with a keyword, and no name has a line break, so no two songs give one text.
   var hash = Sha256.new()
