@@ -145,6 +145,7 @@ test "each refusal says what to mend" {
   expect "{SectionError.bad_name}" == "a section's name has to be one line, and can't be empty"
   expect "{SectionError.repeated_pattern("kick")}" == "two patterns in the section are called kick"
   expect "{SectionError.no_bars}" == "a section has to last at least one bar"
+  expect "{SectionError.no_cycles}" == "a section has to last at least one cycle"
   expect "{SectionError.nothing_to_realign}"
     == "a section with no patterns has to be measured in bars"
   expect "{SectionError.too_long}"

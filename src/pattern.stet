@@ -70,6 +70,13 @@ pub spec fn are_aligned(patterns: [Pattern], step: Int) -> Bool {
   every pattern in patterns { step % pattern.steps.size == 0 }
 }
 
+// Whether this is the least common multiple of the patterns' lengths.
+pub spec fn is_cycle(patterns: [Pattern], steps: Int) -> Bool {
+  steps >= 1
+    and are_aligned(patterns, steps)
+    and every fewer in 1..steps { not are_aligned(patterns, fewer) }
+}
+
 // The number of steps from one time that the patterns all begin a loop together to the next. It's
 // none if that's too large for an Int.
 pub fn cycle_steps(patterns: [Pattern]) -> Int? {

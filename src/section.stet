@@ -6,11 +6,12 @@ import ./event { Event, EventKind, are_ascending }
 import ./grid { Grid }
 import ./multiples { next_multiple }
 import ./name { Name, is_name }
-import ./pattern { Pattern, are_aligned, cycle_steps }
+import ./pattern { Pattern, are_aligned, cycle_steps, is_cycle }
 
 // How long a section lasts. `until_realigned` ends it at the next step on which all of its patterns
-// begin a loop together.
-pub type Length = bars(Int) | until_realigned
+// begin a loop together. A cycle is as long as they take from one such step to the next, but
+// `cycles` counts them from the section's start, wherever that is.
+pub type Length = bars(Int) | cycles(Int) | until_realigned
 
 // A section covers the song's steps from `start_step` up to, but not including, `end_step`.
 pub type Section {
@@ -23,7 +24,13 @@ pub type Section {
   // An event names its pattern, so two with one name couldn't be told apart.
   claim have_distinct_names(@patterns)
 
-pub type SectionError = bad_name | repeated_pattern(Text) | no_bars | nothing_to_realign | too_long
+pub type SectionError =
+  | bad_name
+  | repeated_pattern(Text)
+  | no_bars
+  | no_cycles
+  | nothing_to_realign
+  | too_long
 
 SectionError is Shown {
   fn text(self) -> Text {
@@ -31,6 +38,7 @@ SectionError is Shown {
       :bad_name => "a section's name has to be one line, and can't be empty"
       :repeated_pattern(name) => "two patterns in the section are called {name}"
       :no_bars => "a section has to last at least one bar"
+      :no_cycles => "a section has to last at least one cycle"
       :nothing_to_realign => "a section with no patterns has to be measured in bars"
       :too_long => "the section would end past the last tick that an Int can hold"
     }
@@ -47,6 +55,8 @@ pub spec fn have_distinct_names(patterns: [Pattern]) -> Bool {
 pub spec fn is_end(grid: Grid, patterns: [Pattern], length: Length, start: Int, end: Int) -> Bool {
   end > start and match length {
     :bars(count) => end - start == count * grid.steps_per_bar
+    :cycles(count) => patterns.size > 0
+      and any cycle: Int { is_cycle(patterns, cycle) and end - start == count * cycle }
     :until_realigned => patterns.size > 0
       and are_aligned(patterns, end)
       and every step in start + 1..end { not are_aligned(patterns, step) }
@@ -75,6 +85,7 @@ pub fn plan(name: Str, grid: Grid, patterns: [Pattern], length: Length, start_st
   check_names(patterns)
   end_step = match length {
     :bars(count) => after_bars(grid, count, start_step)
+    :cycles(count) => after_cycles(patterns, count, start_step)
     :until_realigned => next_realignment(patterns, start_step)
   }
 
@@ -95,6 +106,14 @@ fn check_names(patterns: [Pattern]) fails SectionError {
 fn after_bars(grid: Grid, count: Int, start_step: Int) -> Int fails SectionError {
   if count < 1 { fail :no_bars }
   steps = count.checked_mul(grid.steps_per_bar) else fail :too_long
+  start_step.checked_add(steps) else fail :too_long
+}
+
+fn after_cycles(patterns: [Pattern], count: Int, start_step: Int) -> Int fails SectionError {
+  if count < 1 { fail :no_cycles }
+  if patterns.is_empty() { fail :nothing_to_realign }
+  cycle = cycle_steps(patterns) else fail :too_long
+  steps = count.checked_mul(cycle) else fail :too_long
   start_step.checked_add(steps) else fail :too_long
 }
 

@@ -5,8 +5,9 @@ import polymeter { Event, Grid, Length, Pattern, Song }
 type Few = Int where 1 <= it <= 5
 type Steps = List<Bool> where 1 <= it.size <= 7
 
-// A part with no number of bars plays until it realigns.
-data Part { plays: [Bool; 3], bars: Few? }
+type Span = bars(Few) | cycles(Few) | until_realigned
+
+data Part { plays: [Bool; 3], span: Span }
 
 data Drum { name: Text, steps: List<Bool>, position: Int = 0 }
 
@@ -51,14 +52,23 @@ fn Machine.play_step(edit self, plays: [Bool], edit heard: List<Event>) {
 
 fn Machine.play(edit self, part: Part) -> List<Event> {
   var heard = List<Event>()
-  if part.bars is some(bars) {
-    for _ in 0..bars * @steps_per_bar { @play_step(part.plays, edit heard) }
-    return heard
+  match part.span {
+    :bars(count) => for _ in 0..count * @steps_per_bar { @play_step(part.plays, edit heard) }
+    :cycles(count) => {
+      positions = @drums.map(drum => drum.position)
+      for _ in 0..count { @play_until(positions, part.plays, edit heard) }
+    }
+    :until_realigned => @play_until([0, 0, 0], part.plays, edit heard)
   }
 
+  heard
+}
+
+// Plays until each drum that's playing next comes to its one of these positions.
+fn Machine.play_until(edit self, positions: [Int], plays: [Bool], edit heard: List<Event>) {
   loop {
-    @play_step(part.plays, edit heard)
-    if [0, 1, 2].all(at => not part.plays[at] or @drums[at].position == 0) { return heard }
+    @play_step(plays, edit heard)
+    if [0, 1, 2].all(at => not plays[at] or @drums[at].position == positions[at]) { return }
   }
 }
 
@@ -76,8 +86,13 @@ test "a song plays what the drum machine does" (
   var song = Song(Grid(ticks_per_step, swing_ticks, steps_per_bar))
   for part in parts {
     patterns = [0, 1, 2].filter(at => part.plays[at]).map(at => Pattern(drums[at].name, steps[at]))
-    length: Length = if part.bars is some(bars) { :bars(bars) } else { :until_realigned }
-    if patterns.is_empty() and part.bars is none {
+    length: Length = match part.span {
+      :bars(count) => :bars(count)
+      :cycles(count) => :cycles(count)
+      :until_realigned => :until_realigned
+    }
+
+    if patterns.is_empty() and part.span is not :bars(_) {
       expect song.add("part", patterns, length) fails :nothing_to_realign
       continue
     }

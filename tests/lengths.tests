@@ -1,0 +1,48 @@
+import polymeter { Grid, Pattern, Song }
+import ./helpers { empty_song, kick, step_ranges, ticks_of, trio }
+
+fn after_intro() -> Song {
+  var song = empty_song()
+  song.add("intro", [kick()], :bars(8))
+  song
+}
+
+test "one cycle is the whole drift, though the patterns follow the song's clock" {
+  var song = after_intro()
+  song.add("drift", trio(), :cycles(1))
+  drift = song.sections[1]
+  expect step_ranges(song) == [(0, 128), (128, 268)]
+  expect ["kick", "clave", "hat"].map(name => ticks_of(drift, :hit, name).size) == [35, 56, 80]
+  expect ticks_of(drift, :loop_start, "hat")[0] == 3192
+}
+
+test "cycles are counted from the section's start" {
+  var song = after_intro()
+  song.add("drift", trio(), :cycles(2))
+  expect song.end_step() == 408
+}
+
+test "a section needs at least one cycle, and a pattern to count it by" {
+  var song = empty_song()
+  expect song.add("a", [kick()], :cycles(each(0, -1, Int.min_value()))) fails :no_cycles
+  expect song.add("a", [], :cycles(1)) fails :nothing_to_realign
+  expect song.sections.is_empty()
+}
+
+test "cycles can last until the largest tick, and no longer" {
+  var song = Song(Grid(1, steps_per_bar: 1))
+  song.add("ages", [], :bars(Int.max_value() - 8))
+  expect song.add("a", [kick()], :cycles(3)) fails :too_long
+  song.add("last", [kick()], :cycles(2))
+  expect song.end_step() == Int.max_value()
+}
+
+test "cycles are too long if their steps or their ticks don't fit" {
+  var song = empty_song()
+  expect song.add("a", [kick()], :cycles(each(1 << 57, 1 << 62))) fails :too_long
+
+  lengths = [1009, 1013, 1019, 1021, 1031, 1033, 1039]
+  patterns = lengths.map(length => Pattern.parse("drum {length}", "x".repeat(length)))
+  expect song.add("a", patterns, :cycles(1)) fails :too_long
+  expect song.sections.is_empty()
+}
