@@ -56,8 +56,15 @@ pub fn Song.end_step(self) -> Int {
   @sections.last()?.end_step else 0
 }
 
-// Adds a section to the end of the song. One with no patterns is a rest.
-pub fn Song.add(edit self, name: Str, patterns: [Pattern], length: Length) fails SectionError {
+// Adds a section to the end of the song. One with no patterns is a rest. With `finishes_bar`, it
+// plays on to the next bar line, unless it would end on one anyway.
+pub fn Song.add(
+  edit self,
+  name: Str,
+  patterns: [Pattern],
+  length: Length,
+  finishes_bar: Bool = false,
+) fails SectionError {
   spec start = (old self).end_step()
 
   claim @grid == old @grid
@@ -67,17 +74,18 @@ pub fn Song.add(edit self, name: Str, patterns: [Pattern], length: Length) fails
       and @sections == old @sections + [added]
       and added.name == name
       and added.patterns == patterns
-      and section.is_end(@grid, patterns, length, start, added.end_step)
+      and section.is_planned_end(@grid, patterns, length, finishes_bar, start, added.end_step)
   }
 
   // A section that makes sense is only refused if its ticks wouldn't fit in an Int.
   claim every end: Int {
-    if section.is_end(@grid, patterns, length, start, end) and @grid.reaches(end) {
+    if section.is_planned_end(@grid, patterns, length, finishes_bar, start, end)
+        and @grid.reaches(end) {
       succeeds == (is_name(name) and section.have_distinct_names(patterns))
     }
   }
 
-  @sections.push(section.plan(name, @grid, patterns, length, @end_step()))
+  @sections.push(section.plan(name, @grid, patterns, length, @end_step(), finishes_bar))
 }
 
 // Saves each section in a file of its own, in place of any song that the folder held. The folder is

@@ -52,7 +52,7 @@ pub spec fn have_distinct_names(patterns: [Pattern]) -> Bool {
 }
 
 // Whether a section of this length that starts at the step `start` should end at `end`.
-pub spec fn is_end(grid: Grid, patterns: [Pattern], length: Length, start: Int, end: Int) -> Bool {
+spec fn is_end(grid: Grid, patterns: [Pattern], length: Length, start: Int, end: Int) -> Bool {
   end > start and match length {
     :bars(count) => end - start == count * grid.steps_per_bar
     :cycles(count) => patterns.size > 0
@@ -63,32 +63,55 @@ pub spec fn is_end(grid: Grid, patterns: [Pattern], length: Length, start: Int, 
   }
 }
 
+// The same, for a section that may finish its bar. One that does ends on a bar line, less than a
+// bar later than it would have.
+pub spec fn is_planned_end(
+  grid: Grid,
+  patterns: [Pattern],
+  length: Length,
+  finishes_bar: Bool,
+  start: Int,
+  end: Int,
+) -> Bool {
+  if not finishes_bar { return is_end(grid, patterns, length, start, end) }
+  end % grid.steps_per_bar == 0 and any due: Int {
+    is_end(grid, patterns, length, start, due) and due <= end < due + grid.steps_per_bar
+  }
+}
+
 // Plans a section that starts at `start_step`.
-pub fn plan(name: Str, grid: Grid, patterns: [Pattern], length: Length, start_step: Int) -> Section
-    fails SectionError {
+pub fn plan(
+  name: Str,
+  grid: Grid,
+  patterns: [Pattern],
+  length: Length,
+  start_step: Int,
+  finishes_bar: Bool = false,
+) -> Section fails SectionError {
   require start_step >= 0
   claim if succeeds {
     result.name == name
       and result.grid == grid
       and result.patterns == patterns
       and result.start_step == start_step
-      and is_end(grid, patterns, length, start_step, result.end_step)
+      and is_planned_end(grid, patterns, length, finishes_bar, start_step, result.end_step)
   }
 
   claim every end: Int {
-    if is_end(grid, patterns, length, start_step, end) and grid.reaches(end) {
+    if is_planned_end(grid, patterns, length, finishes_bar, start_step, end) and grid.reaches(end) {
       succeeds == (is_name(name) and have_distinct_names(patterns))
     }
   }
 
   if not is_name(name) { fail :bad_name }
   check_names(patterns)
-  end_step = match length {
+  due_step = match length {
     :bars(count) => after_bars(grid, count, start_step)
     :cycles(count) => after_cycles(patterns, count, start_step)
     :until_realigned => next_realignment(patterns, start_step)
   }
 
+  end_step = if finishes_bar { bar_line_from(grid, due_step) } else { due_step }
   if not grid.reaches(end_step) { fail :too_long }
   Section { name, grid, patterns, start_step, end_step }
 }
@@ -132,6 +155,13 @@ fn next_realignment(patterns: [Pattern], start_step: Int) -> Int fails SectionEr
   if patterns.is_empty() { fail :nothing_to_realign }
   cycle = cycle_steps(patterns) else fail :too_long
   next_multiple(cycle, start_step) else fail :too_long
+}
+
+// The first bar line that's on this step or after it.
+fn bar_line_from(grid: Grid, step: Int) -> Int fails SectionError {
+  require step >= 1
+
+  next_multiple(grid.steps_per_bar, after: step - 1) else fail :too_long
 }
 
 pub fn Section.start_tick(self) -> Int { @grid.tick_of(@start_step) }

@@ -46,3 +46,40 @@ test "cycles are too long if their steps or their ticks don't fit" {
   expect song.add("a", patterns, :cycles(1)) fails :too_long
   expect song.sections.is_empty()
 }
+
+test "a section of any length can finish its bar" {
+  var song = after_intro()
+  song.add("cycle", trio(), :cycles(1), finishes_bar: true)
+  expect song.end_step() == 272
+
+  song = empty_song()
+  song.add("drift", trio(), :until_realigned, finishes_bar: true)
+  expect song.end_step() == 144
+
+  song = empty_song()
+  song.add("drift", trio(), :until_realigned)
+  song.add("bar", [kick()][..each(0, 1)], :bars(1), finishes_bar: true)
+  expect step_ranges(song) == [(0, 140), (140, 160)]
+}
+
+test "a section that ends on a bar line has no bar to finish" {
+  var song = empty_song()
+  song.add("a", [kick()], :cycles(4), finishes_bar: true)
+  expect song.end_step() == 16
+}
+
+test "finishing a bar can't take a section past the largest tick" {
+  // With one tick to the step, it's the bar line's step that doesn't fit, and otherwise its tick.
+  ticks_per_step = each(1, 24)
+  var song = Song(Grid(ticks_per_step))
+  song.add("ages", [], :bars(Int.max_value() / ticks_per_step / 16), finishes_bar: true)
+  expect song.add("a", [kick()], :cycles(1), finishes_bar: true) fails :too_long
+  expect song.sections.size == 1
+  expect song.add("a", [kick()], :cycles(1)) succeeds
+}
+
+test "the largest tick can be the bar line that a section finishes on" {
+  var song = Song(Grid(1, steps_per_bar: Int.max_value()))
+  song.add("a", [kick()], :cycles(1), finishes_bar: true)
+  expect song.end_step() == Int.max_value()
+}

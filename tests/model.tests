@@ -7,7 +7,7 @@ type Steps = List<Bool> where 1 <= it.size <= 7
 
 type Span = bars(Few) | cycles(Few) | until_realigned
 
-data Part { plays: [Bool; 3], span: Span }
+data Part { plays: [Bool; 3], span: Span, finishes_bar: Bool }
 
 data Drum { name: Text, steps: List<Bool>, position: Int = 0 }
 
@@ -61,6 +61,8 @@ fn Machine.play(edit self, part: Part) -> List<Event> {
     :until_realigned => @play_until([0, 0, 0], part.plays, edit heard)
   }
 
+  while part.finishes_bar and @place_in_bar != 0 { @play_step(part.plays, edit heard) }
+
   heard
 }
 
@@ -93,11 +95,11 @@ test "a song plays what the drum machine does" (
     }
 
     if patterns.is_empty() and part.span is not :bars(_) {
-      expect song.add("part", patterns, length) fails :nothing_to_realign
+      expect song.add("part", patterns, length, part.finishes_bar) fails :nothing_to_realign
       continue
     }
 
-    song.add("part", patterns, length)
+    song.add("part", patterns, length, part.finishes_bar)
     added = song.sections[song.sections.size - 1]
     expect added.start_tick() == machine.tick
     expect added.events() == machine.play(part)
