@@ -10,6 +10,7 @@ import grants
 import io
 import system
 import ./src/event
+import ./src/fill
 import ./src/grid
 import ./src/joining
 import ./src/name { is_name }
@@ -24,6 +25,7 @@ pub type GridError = grid.GridError
 pub type Name = name.Name
 pub type Pattern = pattern.Pattern
 pub type PatternError = pattern.PatternError
+pub type Fill = fill.Fill
 pub type Length = section.Length
 pub type Section = section.Section
 pub type SectionError = section.SectionError
@@ -56,14 +58,15 @@ pub fn Song.end_step(self) -> Int {
   @sections.last()?.end_step else 0
 }
 
-// Adds a section to the end of the song. One with no patterns is a rest. With `finishes_bar`, it
-// plays on to the next bar line, unless it would end on one anyway.
+// Adds a section to the end of the song. One with no patterns is a rest, apart from its fills. With
+// `finishes_bar`, it plays on to the next bar line, unless it would end on one anyway.
 pub fn Song.add(
   edit self,
   name: Str,
   patterns: [Pattern],
   length: Length,
   finishes_bar: Bool = false,
+  fills: [Fill] = [],
 ) fails SectionError {
   spec start = (old self).end_step()
 
@@ -74,6 +77,7 @@ pub fn Song.add(
       and @sections == old @sections + [added]
       and added.name == name
       and added.patterns == patterns
+      and added.fills == fills
       and section.is_planned_end(@grid, patterns, length, finishes_bar, start, added.end_step)
   }
 
@@ -81,11 +85,14 @@ pub fn Song.add(
   claim every end: Int {
     if section.is_planned_end(@grid, patterns, length, finishes_bar, start, end)
         and @grid.reaches(end) {
-      succeeds == (is_name(name) and section.have_distinct_names(patterns))
+      succeeds
+        == (is_name(name)
+          and section.have_distinct_names(patterns)
+          and fill.do_fit(fills, start, end))
     }
   }
 
-  @sections.push(section.plan(name, @grid, patterns, length, @end_step(), finishes_bar))
+  @sections.push(section.plan(name, @grid, patterns, length, @end_step(), finishes_bar, fills))
 }
 
 // Saves each section in a file of its own, in place of any song that the folder held. The folder is

@@ -150,4 +150,6 @@ test "each refusal says what to mend" {
     == "a section with no patterns has to be measured in bars"
   expect "{SectionError.too_long}"
     == "the section would end past the last tick that an Int can hold"
+  expect "{SectionError.fill_too_long("tom")}" == "the fill tom is longer than its section"
+  expect "{SectionError.overlapping_fills("tom")}" == "two fills called tom cover the same step"
 }

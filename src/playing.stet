@@ -19,7 +19,7 @@ pub fn playing_end(section: Section) -> Int {
   claim section.start_step <= result <= section.end_step
   claim events_before(section, result) == events_before(section, section.end_step)
 
-  if section.patterns.is_empty() {
+  if section.patterns.is_empty() and section.fills.is_empty() {
     prove events_before(section, section.end_step).is_empty() by {
       rest_is_silent(section, section.end_step)
     }
@@ -31,7 +31,7 @@ pub fn playing_end(section: Section) -> Int {
 }
 
 proof fn rest_is_silent(section: Section, end: Int) {
-  require section.patterns.is_empty(), end >= section.start_step
+  require section.patterns.is_empty(), section.fills.is_empty(), end >= section.start_step
   decreases end
   claim events_before(section, end).is_empty()
 
@@ -39,7 +39,7 @@ proof fn rest_is_silent(section: Section, end: Int) {
 }
 
 // The events of one step of the song, for a sequencer that plays as it goes. The loop boundaries
-// come first and then the hits, each in the order of the section's patterns.
+// come first, then the patterns' hits, and then the fills' hits, each in the order given.
 pub fn Section.events_at(self, step: Int) -> List<Event> {
   require @start_step <= step < @end_step
   claim result == step_events(self, step)
@@ -56,14 +56,41 @@ pub fn Section.events_at(self, step: Int) -> List<Event> {
 
   swung = @grid.swung_tick_of(step)
   for at, each in @patterns {
-    invariant events == boundaries(@patterns, step, on_grid) + hits(@patterns[..at], step, swung)
+    invariant events
+      == boundaries(@patterns, step, on_grid) + hits(self, @patterns[..at], step, swung)
 
-    if each.hits_at(step) {
+    if each.hits_at(step) and not @has_fill_at(each.name, step) {
       events.push(Event { tick: swung, kind: :hit, pattern: each.name })
     }
   }
 
+  for at, each in @fills {
+    invariant events
+      == boundaries(@patterns, step, on_grid)
+        + hits(self, @patterns, step, swung)
+        + fill_hits(self, @fills[..at], step, swung)
+
+    if @fill_step(each, step) == true {
+      events.push(Event { tick: swung, kind: :hit, pattern: each.name() })
+    }
+  }
+
   events
+}
+
+// What a fill has on one of the section's steps: true for a hit, false for a rest, and none if it
+// doesn't cover that step.
+fn Section.fill_step(self, fill: Fill, step: Int) -> Bool? {
+  require @start_step <= step < @end_step
+
+  fill.pattern().steps.get(step - fill.first_step(@start_step, @end_step))
+}
+
+fn Section.has_fill_at(self, name: Str, step: Int) -> Bool {
+  require @start_step <= step < @end_step
+  claim result == is_replaced(self, name, step)
+
+  @fills.any(each => @fill_step(each, step) is not none and each.name() == name)
 }
 
 // The events of the section's steps that come before `end`.
@@ -78,15 +105,33 @@ pub spec fn step_events(section: Section, step: Int) -> [Event] {
   on_grid = step * section.grid.ticks_per_step
   place_in_bar = step % section.grid.steps_per_bar
   swung = if place_in_bar % 2 == 0 { on_grid } else { on_grid + section.grid.swing_ticks }
-  boundaries(section.patterns, step, on_grid) + hits(section.patterns, step, swung)
+  boundaries(section.patterns, step, on_grid)
+    + hits(section, section.patterns, step, swung)
+    + fill_hits(section, section.fills, step, swung)
 }
 
 spec fn boundaries(patterns: [Pattern], step: Int, tick: Int) -> [Event] {
   events_for(patterns.filter(each => step % each.steps.size == 0), :loop_start, tick)
 }
 
-spec fn hits(patterns: [Pattern], step: Int, tick: Int) -> [Event] {
-  events_for(patterns.filter(each => step >= 0 and each.steps[step % each.steps.size]), :hit, tick)
+spec fn hits(section: Section, patterns: [Pattern], step: Int, tick: Int) -> [Event] {
+  heard = patterns.filter(each => {
+    step >= 0 and each.steps[step % each.steps.size] and not is_replaced(section, each.name, step)
+  })
+
+  events_for(heard, :hit, tick)
+}
+
+spec fn fill_hits(section: Section, fills: [Fill], step: Int, tick: Int) -> [Event] {
+  heard = fills.filter(each => strikes(each, section.start_step, section.end_step, step))
+  events_for(heard.map(each => each.pattern()), :hit, tick)
+}
+
+// Whether a fill takes the place of the pattern with this name on this step.
+pub spec fn is_replaced(section: Section, name: Str, step: Int) -> Bool {
+  any fill in section.fills {
+    fill.name() == name and covers(fill, section.start_step, section.end_step, step)
+  }
 }
 
 // No section has a tick outside this range, but a spec function needs a value there.

@@ -3,6 +3,7 @@
 part playing
 
 import ./event { Event, EventKind, are_ascending }
+import ./fill { Fill, covers, do_fit, strikes }
 import ./grid { Grid }
 import ./multiples { next_multiple }
 import ./name { Name, is_name }
@@ -18,11 +19,13 @@ pub type Section {
   pub readonly name: Name,
   pub readonly grid: Grid,
   pub readonly patterns: List<Pattern>,
+  pub readonly fills: List<Fill>,
   pub readonly start_step: Int,
   pub readonly end_step: Int,
 } where 0 <= start_step < end_step, grid.reaches(end_step)
   // An event names its pattern, so two with one name couldn't be told apart.
   claim have_distinct_names(@patterns)
+  claim do_fit(@fills, @start_step, @end_step)
 
 pub type SectionError =
   | bad_name
@@ -31,6 +34,8 @@ pub type SectionError =
   | no_cycles
   | nothing_to_realign
   | too_long
+  | fill_too_long(Text)
+  | overlapping_fills(Text)
 
 SectionError is Shown {
   fn text(self) -> Text {
@@ -41,6 +46,8 @@ SectionError is Shown {
       :no_cycles => "a section has to last at least one cycle"
       :nothing_to_realign => "a section with no patterns has to be measured in bars"
       :too_long => "the section would end past the last tick that an Int can hold"
+      :fill_too_long(name) => "the fill {name} is longer than its section"
+      :overlapping_fills(name) => "two fills called {name} cover the same step"
     }
   }
 }
@@ -87,19 +94,22 @@ pub fn plan(
   length: Length,
   start_step: Int,
   finishes_bar: Bool = false,
+  fills: [Fill] = [],
 ) -> Section fails SectionError {
   require start_step >= 0
   claim if succeeds {
     result.name == name
       and result.grid == grid
       and result.patterns == patterns
+      and result.fills == fills
       and result.start_step == start_step
       and is_planned_end(grid, patterns, length, finishes_bar, start_step, result.end_step)
   }
 
   claim every end: Int {
     if is_planned_end(grid, patterns, length, finishes_bar, start_step, end) and grid.reaches(end) {
-      succeeds == (is_name(name) and have_distinct_names(patterns))
+      succeeds
+        == (is_name(name) and have_distinct_names(patterns) and do_fit(fills, start_step, end))
     }
   }
 
@@ -113,7 +123,8 @@ pub fn plan(
 
   end_step = if finishes_bar { bar_line_from(grid, due_step) } else { due_step }
   if not grid.reaches(end_step) { fail :too_long }
-  Section { name, grid, patterns, start_step, end_step }
+  check_fills(fills, start_step, end_step)
+  Section { name, grid, patterns, fills, start_step, end_step }
 }
 
 fn check_names(patterns: [Pattern]) fails SectionError {
@@ -122,6 +133,19 @@ fn check_names(patterns: [Pattern]) fails SectionError {
   for at, pattern in patterns {
     if patterns[..at].any(earlier => earlier.name == pattern.name) {
       fail :repeated_pattern(pattern.name)
+    }
+  }
+}
+
+fn check_fills(fills: [Fill], start_step: Int, end_step: Int) fails SectionError {
+  require 0 <= start_step < end_step
+  claim succeeds == do_fit(fills, start_step, end_step)
+
+  steps = end_step - start_step
+  for at, each in fills {
+    if each.size() > steps { fail :fill_too_long(each.name()) }
+    if fills[..at].any(earlier => earlier.clashes_with(each, steps)) {
+      fail :overlapping_fills(each.name())
     }
   }
 }
