@@ -1,13 +1,20 @@
 // Compares the package with a drum machine that counts ticks one at a time, and never divides.
 
-import polymeter { Event, Grid, Length, Pattern, Song }
+import polymeter { Event, Fill, Grid, Length, Pattern, SectionError, Song }
 
 type Few = Int where 1 <= it <= 5
 type Steps = List<Bool> where 1 <= it.size <= 7
 
 type Span = bars(Few) | cycles(Few) | until_realigned
 
-data Part { plays: [Bool; 3], span: Span, finishes_bar: Bool }
+// There are only three drums, so a fill for number 3 has a new name.
+type DrumNumber = Int where 0 <= it <= 3
+data Roll { drum: DrumNumber, steps: Steps, is_closing: Bool }
+
+data Part { plays: [Bool; 3], span: Span, finishes_bar: Bool, rolls: [Roll?; 3] }
+
+// One step of a fill.
+data Cue { name: Text, is_hit: Bool }
 
 data Drum { name: Text, steps: List<Bool>, position: Int = 0 }
 
@@ -19,10 +26,13 @@ data Machine {
   tick: Int = 0,
   place_in_bar: Int = 0,
   is_off_beat: Bool = false,
+  // The cues for each step that's still to come, with the next step last.
+  tape: List<List<Cue>> = [],
 }
 
 // Every drum keeps its place, even while it's muted.
 fn Machine.play_step(edit self, plays: [Bool], edit heard: List<Event>) {
+  cues = @tape.pop() else []
   for elapsed in 0..@ticks_per_step {
     for at, drum in @drums {
       if plays[at] and elapsed == 0 and drum.position == 0 {
@@ -32,8 +42,15 @@ fn Machine.play_step(edit self, plays: [Bool], edit heard: List<Event>) {
 
     is_due = elapsed == if @is_off_beat { @swing_ticks } else { 0 }
     for at, drum in @drums {
-      if plays[at] and is_due and drum.steps[drum.position] {
+      is_muted = not plays[at] or cues.any(cue => cue.name == drum.name)
+      if not is_muted and is_due and drum.steps[drum.position] {
         heard.push(Event { tick: @tick, kind: :hit, pattern: drum.name })
+      }
+    }
+
+    for cue in cues {
+      if is_due and cue.is_hit {
+        heard.push(Event { tick: @tick, kind: :hit, pattern: cue.name })
       }
     }
 
@@ -74,6 +91,32 @@ fn Machine.play_until(edit self, positions: [Int], plays: [Bool], edit heard: Li
   }
 }
 
+// Rehearses the part with no fills to find its length, and then punches its fills on a tape.
+// Returns why not, if they won't go on it.
+fn Machine.load(edit self, part: Part) -> SectionError? {
+  var rehearsal = copy self, tape = List<List<Cue>>()
+  _ = rehearsal.play(part)
+  for _ in @tick..rehearsal.tick by @ticks_per_step { tape.push([]) }
+
+  for roll in part.rolls.filter_map(roll => roll) {
+    name = "drum {roll.drum}"
+    if roll.steps.size > tape.size { return :fill_too_long(name) }
+    for at, is_hit in roll.steps {
+      edit cues = tape[(if roll.is_closing { roll.steps.size } else { tape.size }) - 1 - at]
+      if cues.any(cue => cue.name == name) { return :overlapping_fills(name) }
+      cues.push(Cue { name, is_hit })
+    }
+  }
+
+  @tape = tape
+  none
+}
+
+fn fill_of(roll: Roll) -> Fill {
+  pattern = Pattern("drum {roll.drum}", roll.steps)
+  if roll.is_closing { :closing(pattern) } else { :opening(pattern) }
+}
+
 test "a song plays what the drum machine does" (
   steps: [Steps; 3],
   parts: [Part; 4],
@@ -99,10 +142,23 @@ test "a song plays what the drum machine does" (
       continue
     }
 
-    song.add("part", patterns, length, part.finishes_bar)
+    // A part whose fills are refused is played without them.
+    fills = part.rolls.filter_map(roll => roll.map(fill_of))
+    var refusal: SectionError? = none
+    song.add("part", patterns, length, part.finishes_bar, fills) catch e {
+      refusal = e
+      song.add("part", patterns, length, part.finishes_bar)
+    }
+
+    expect refusal == machine.load(part)
     added = song.sections[song.sections.size - 1]
     expect added.start_tick() == machine.tick
-    expect added.events() == machine.play(part)
+    heard = machine.play(part)
+    expect added.events() == heard
+    expect List
+        .filled_by(added.end_step - added.start_step, at => added.start_step + at)
+        .flat_map(step => added.events_at(step))
+      == heard
     expect added.end_tick() == machine.tick
   }
 }
