@@ -8,34 +8,49 @@ pub fn Section.events(self) -> List<Event> {
   claim result == events_before(self, @end_step)
 
   var events = List<Event>()
-  for step in @start_step..playing_end(self) { events.append(@events_at(step)) }
+  var step = skip_silence(self, @start_step)
+  while step < @end_step {
+    invariant @start_step <= step <= @end_step and events == events_before(self, step)
+    decreases @end_step - step
+
+    events.append(@events_at(step))
+    step = skip_silence(self, step + 1)
+  }
 
   events
 }
 
-// The step at which a walk through the section can stop. A rest has no events, so none of its steps
-// are walked: no limit on a file's size would end that walk, however long it took.
-pub fn playing_end(section: Section) -> Int {
-  claim section.start_step <= result <= section.end_step
-  claim events_before(section, result) == events_before(section, section.end_step)
+// The first step from `step` on that a walk through the section has to visit, or else its end.
+// Without patterns, only the steps that a fill covers are walked: the others have no events, so no
+// limit on a file's size would end that walk, however long it took.
+pub fn skip_silence(section: Section, step: Int) -> Int {
+  require section.start_step <= step <= section.end_step
+  claim step <= result <= section.end_step
+  claim events_before(section, result) == events_before(section, step)
 
-  if section.patterns.is_empty() and section.fills.is_empty() {
-    prove events_before(section, section.end_step).is_empty() by {
-      rest_is_silent(section, section.end_step)
-    }
+  if not section.patterns.is_empty() { return step }
 
-    return section.start_step
+  var next = section.end_step
+  for each in section.fills {
+    first = each.first_step(section.start_step, section.end_step)
+    if step - first < each.size() { next = min(next, max(first, step)) }
   }
 
-  section.end_step
+  proof gap_is_silent(section, step, next)
+  next
 }
 
-proof fn rest_is_silent(section: Section, end: Int) {
-  require section.patterns.is_empty(), section.fills.is_empty(), end >= section.start_step
+proof fn gap_is_silent(section: Section, start: Int, end: Int) {
+  require section.patterns.is_empty(), section.start_step <= start <= end
+  require every step in start..end { not is_filled(section, step) }
   decreases end
-  claim events_before(section, end).is_empty()
+  claim events_before(section, end) == events_before(section, start)
 
-  if end > section.start_step { rest_is_silent(section, end - 1) }
+  if end > start { gap_is_silent(section, start, end - 1) }
+}
+
+spec fn is_filled(section: Section, step: Int) -> Bool {
+  any fill in section.fills { covers(fill, section.start_step, section.end_step, step) }
 }
 
 // The events of one step of the song, for a sequencer that plays as it goes. The loop boundaries

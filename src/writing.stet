@@ -15,7 +15,7 @@
 
 import ./event { Event }
 import ./identity { Place }
-import ./section { Section, events_before, playing_end }
+import ./section { Section, events_before, skip_silence }
 
 // With no place, it's the file that version 1 wrote.
 pub spec fn file_bytes(place: Place?, section: Section) -> [u8] {
@@ -67,13 +67,17 @@ pub fn write<E>(place: Place, section: Section, add: fn([u8]) fails E) -> ProofO
   var sent: ProofOnly<List<u8>> = proof_only([])
   send(place_lines(place), edit sent, add)
   send(head_lines(section), edit sent, add)
-  for step in section.start_step..playing_end(section) {
+  var step = skip_silence(section, section.start_step)
+  while step < section.end_step {
+    decreases section.end_step - step
+    invariant section.start_step <= step <= section.end_step
     invariant sent
       == place_bytes(place)
         + head_bytes(section)
         + events_before(section, step).flat_map(event_bytes)
 
     send(event_lines(section.events_at(step)), edit sent, add)
+    step = skip_silence(section, step + 1)
   }
 
   send("end {section.end_tick()}\n", edit sent, add)
