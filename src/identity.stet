@@ -2,6 +2,7 @@
 
 import codec
 import sha256 { Sha256 }
+import ./pattern { Pattern }
 import ./section { Section }
 
 // A SHA-256 digest, in lowercase hex.
@@ -21,13 +22,21 @@ pub fn song_id(sections: [Section]) -> SongId {
   for each in sections {
     hash.add("section {each.name}\nends {each.end_step}\n")
     hash.add("grid {each.grid.ticks_per_step} {each.grid.swing_ticks} {each.grid.steps_per_bar}\n")
-    for pattern in each.patterns {
-      hash.add("pattern {pattern.name}\nsteps ")
-      hash.add(pattern.steps.map(is_hit => if is_hit { u8('x') } else { u8('.') }))
-      hash.add("\n")
+    for pattern in each.patterns { add_pattern(edit hash, "pattern", pattern) }
+    for fill in each.fills {
+      match fill {
+        :opening(pattern) => add_pattern(edit hash, "opening", pattern)
+        :closing(pattern) => add_pattern(edit hash, "closing", pattern)
+      }
     }
   }
 
   // allow(slow-guard): it tests 64 digits, once for each write.
   codec.hex(hash.digest())
+}
+
+fn add_pattern(edit hash: Sha256, keyword: Str, pattern: Pattern) {
+  hash.add("{keyword} {pattern.name}\nsteps ")
+  hash.add(pattern.steps.map(is_hit => if is_hit { u8('x') } else { u8('.') }))
+  hash.add("\n")
 }

@@ -1,3 +1,4 @@
+import ./fill { Fill }
 import ./grid { Grid }
 import ./pattern { Pattern }
 import ./section { plan }
@@ -24,6 +25,34 @@ test "songs that differ in any way have different ids" {
           songs.push([first, plan("a", grid, [], :bars(1), first.end_step)])
         }
       }
+    }
+  }
+
+  expect Set.of(songs.map(song => song_id(song))).size == songs.size
+}
+
+test "songs that differ only in their fills have different ids, even if they sound the same" {
+  other = Pattern.parse("other", "x")
+  var parts: List<(List<Pattern>, List<Fill>)> = [([], [])]
+  for name in names {
+    for steps in ["x", ".", "x.", ".x"] {
+      pattern = Pattern.parse(name, steps)
+      parts.push(([pattern], []))
+      for fill in [Fill.opening(pattern), Fill.closing(pattern)] {
+        parts.append([([], [fill]), ([pattern], [fill]), ([other], [fill])])
+        parts.append([([], [fill, :opening(other)]), ([], [:opening(other), fill])])
+      }
+    }
+  }
+
+  grid = Grid(24, steps_per_bar: 2)
+  var songs = List<List<Section>>()
+  for (patterns, fills) in parts {
+    first = plan("a", grid, patterns, :bars(1), start_step: 0, fills: fills)
+    songs.push([first, plan("a", grid, [], :bars(1), start_step: 2)])
+    if not fills.is_empty() {
+      unfilled = plan("a", grid, patterns, :bars(1), start_step: 0)
+      songs.push([unfilled, plan("a", grid, [], :bars(1), start_step: 2, fills: fills)])
     }
   }
 

@@ -1,5 +1,6 @@
 import grants { fake_folder }
-import polymeter { Event, Fill, Grid, Pattern, Song, read_song }
+import io
+import polymeter { Event, Fill, Grid, Pattern, Song, SongError, read_song }
 import system { FakeDisk }
 import ./helpers { clips_of, empty_song, hat, kick, step_ranges, ticks_of, trio }
 
@@ -134,4 +135,19 @@ test "nor does the silence after a fill, or between two" {
   expect read_song(fake_folder().readable) == clips_of(song)
   expect song.sections[0].events()
     == [hit(0, "stick"), hit(48, "tom"), hit(383_999_999_999_952, "tom")][..fills.size]
+}
+
+test "a section of a song that differs only in a fill is named" {
+  for (folder, fill) in [("one", opening("tom", "x")), ("other", closing("tom", "x"))] {
+    var song = empty_song()
+    song.add("a", [kick()], :bars(1))
+    song.add("b", [kick()], :bars(1), fills: [fill])
+    song.write(grants.writable("songs/{folder}"))
+  }
+
+  Fs.files["songs/one/section-002.drums"] = io.read("songs/other/section-002.drums")
+  expect read_song(grants.readable("songs/one")) fails SongError {
+    file: "section-002.drums",
+    problem: :other_song,
+  }
 }
