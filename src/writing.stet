@@ -76,7 +76,8 @@ pub fn write<E>(place: Place, section: Section, add: fn([u8]) fails E) -> ProofO
         + head_bytes(section)
         + events_before(section, step).flat_map(event_bytes)
 
-    send(event_lines(section.events_at(step)), edit sent, add)
+    events = section.events_at(step)
+    if not events.is_empty() { send(event_lines(events), edit sent, add) }
     step = skip_silence(section, step + 1)
   }
 
