@@ -4,7 +4,7 @@
 import ./polymeter { Event, Pattern, Section, file_name }
 import ./src/event { are_ascending }
 import ./src/ordering { are_distinct, ordered_before }
-import ./src/section { events_before, step_events }
+import ./src/section { events_before, is_replaced, step_events }
 
 // Events are in ascending tick order, inside their section, and none is played twice.
 pub proof fn events_are_in_order(section: Section) {
@@ -16,10 +16,11 @@ pub proof fn events_are_in_order(section: Section) {
   ordered_before(section, section.end_step)
 }
 
-// Every event comes from one of the section's patterns.
+// Every event comes from one of the section's patterns, or is a hit of one of its fills.
 pub proof fn nothing_else_plays(section: Section, event: Event) {
   claim if section.events().has(event) {
     any pattern in section.patterns { pattern.name == event.pattern }
+      or (event.kind == :hit and any fill in section.fills { fill.name() == event.pattern })
   }
 
   found_on_its_step(section, section.end_step, event)
@@ -41,11 +42,13 @@ pub proof fn loops_are_aligned(section: Section, pattern: Pattern, tick: Int) {
   }
 }
 
-// A pattern sounds during a step exactly if it has a hit there. That's on the step's first tick,
-// unless the step has an odd place in its bar, and then it's late by the swing.
+// Where no fill takes its place, a pattern sounds during a step exactly if it has a hit there.
+// That's on the step's first tick, unless the step has an odd place in its bar, and then it's late
+// by the swing.
 pub proof fn hits_stay_in_their_steps(section: Section, pattern: Pattern, step: Int, delay: Int) {
   require section.patterns.has(pattern), section.start_step <= step < section.end_step
   require 0 <= delay < section.grid.ticks_per_step
+  require not is_replaced(section, pattern.name, step)
 
   spec tick = step * section.grid.ticks_per_step + delay
   spec event = Event { tick, kind: :hit, pattern: pattern.name }

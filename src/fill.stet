@@ -27,11 +27,21 @@ pub fn Fill.first_step(self, start: Int, end: Int) -> Int {
   }
 }
 
-// Whether two fills with one name cover the same step of a section that's this many steps long.
-// Each has to fit in it.
-pub fn Fill.clashes_with(self, other: Fill, section_steps: Int) -> Bool {
+// Whether two fills have one name and cover the same step of a section, which each of them fits in.
+pub fn Fill.clashes_with(self, other: Fill, start: Int, end: Int) -> Bool {
+  require 0 <= start < end
+  claim if @size() <= end - start and other.size() <= end - start {
+    result == overlap(self, other, start, end)
+  }
+
+  // If they share a step, they share the one on which the later of them begins.
+  spec later = max(@first_step(start, end), other.first_step(start, end))
+  prove (covers(self, start, end, later) and covers(other, start, end, later))
+    == (later < @first_step(start, end) + @size()
+      and later < other.first_step(start, end) + other.size())
+
   are_at_one_end = (self is :opening(_)) == (other is :opening(_))
-  @name() == other.name() and (are_at_one_end or @size() + other.size() > section_steps)
+  @name() == other.name() and (are_at_one_end or @size() + other.size() > end - start)
 }
 
 // Whether the fill covers this step of the song, in a section from the step `start` up to `end`.

@@ -1,7 +1,8 @@
 // Lemmas about the order of a section's events, which proved.stet and the reader's proof share.
 
 import ./event { Event, are_ascending }
-import ./section { Section, events_before, step_events }
+import ./fill { covers }
+import ./section { Section, boundaries, events_before, fill_hits, hits, is_replaced, step_events }
 
 pub spec fn are_distinct(events: [Event]) -> Bool {
   every i in 0..events.size {
@@ -17,6 +18,42 @@ proof fn step_is_ordered(section: Section, step: Int) {
 
   claim are_ascending(events) and are_distinct(events)
   claim every event in events { step * size <= event.tick < (step + 1) * size }
+
+  on_grid = section.grid.tick_of(step)
+  swung = section.grid.swung_tick_of(step)
+  loops = boundaries(section.patterns, step, on_grid)
+  played = hits(section, section.patterns, step, swung)
+  filled = fill_hits(section, section.fills, step, swung)
+  prove events == loops + played + filled
+  prove are_distinct(loops + played)
+
+  // A fill's hit can't double a pattern's, since it takes that pattern's place.
+  prove every event in played { not is_replaced(section, event.pattern, step) }
+  prove every event in filled {
+    event.kind == :hit and is_replaced(section, event.pattern, step)
+  }
+
+  fills_sound_once(section, step, swung)
+  join_is_distinct(loops + played, filled)
+}
+
+proof fn fills_sound_once(section: Section, step: Int, tick: Int) {
+  require section.start_step <= step < section.end_step
+  claim are_distinct(fill_hits(section, section.fills, step, tick))
+
+  (fills, start, end) = (section.fills, section.start_step, section.end_step)
+  prove every i in 0..fills.size {
+    every j in 0..i {
+      if covers(fills[i], start, end, step) and covers(fills[j], start, end, step) {
+        fills[i].name() != fills[j].name()
+      }
+    }
+  }
+}
+
+proof fn join_is_distinct(first: [Event], second: [Event]) {
+  require are_distinct(first), are_distinct(second), every event in second { not first.has(event) }
+  claim are_distinct(first + second)
 }
 
 pub proof fn ordered_before(section: Section, end: Int) {

@@ -125,11 +125,11 @@ pub spec fn step_events(section: Section, step: Int) -> [Event] {
     + fill_hits(section, section.fills, step, swung)
 }
 
-spec fn boundaries(patterns: [Pattern], step: Int, tick: Int) -> [Event] {
+pub spec fn boundaries(patterns: [Pattern], step: Int, tick: Int) -> [Event] {
   events_for(patterns.filter(each => step % each.steps.size == 0), :loop_start, tick)
 }
 
-spec fn hits(section: Section, patterns: [Pattern], step: Int, tick: Int) -> [Event] {
+pub spec fn hits(section: Section, patterns: [Pattern], step: Int, tick: Int) -> [Event] {
   heard = patterns.filter(each => {
     step >= 0 and each.steps[step % each.steps.size] and not is_replaced(section, each.name, step)
   })
@@ -137,7 +137,7 @@ spec fn hits(section: Section, patterns: [Pattern], step: Int, tick: Int) -> [Ev
   events_for(heard, :hit, tick)
 }
 
-spec fn fill_hits(section: Section, fills: [Fill], step: Int, tick: Int) -> [Event] {
+pub spec fn fill_hits(section: Section, fills: [Fill], step: Int, tick: Int) -> [Event] {
   heard = fills.filter(each => strikes(each, section.start_step, section.end_step, step))
   events_for(heard.map(each => each.pattern()), :hit, tick)
 }

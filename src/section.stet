@@ -115,12 +115,7 @@ pub fn plan(
 
   if not is_name(name) { fail :bad_name }
   check_names(patterns)
-  due_step = match length {
-    :bars(count) => after_bars(grid, count, start_step)
-    :cycles(count) => after_cycles(patterns, count, start_step)
-    :until_realigned => next_realignment(patterns, start_step)
-  }
-
+  due_step = after_length(grid, patterns, length, start_step)
   end_step = if finishes_bar { bar_line_from(grid, due_step) } else { due_step }
   if not grid.reaches(end_step) { fail :too_long }
   check_fills(fills, start_step, end_step)
@@ -141,12 +136,29 @@ fn check_fills(fills: [Fill], start_step: Int, end_step: Int) fails SectionError
   require 0 <= start_step < end_step
   claim succeeds == do_fit(fills, start_step, end_step)
 
-  steps = end_step - start_step
   for at, each in fills {
-    if each.size() > steps { fail :fill_too_long(each.name()) }
-    if fills[..at].any(earlier => earlier.clashes_with(each, steps)) {
+    if each.size() > end_step - start_step { fail :fill_too_long(each.name()) }
+    if fills[..at].any(earlier => each.clashes_with(earlier, start_step, end_step)) {
       fail :overlapping_fills(each.name())
     }
+  }
+}
+
+// Where a section ends if it doesn't finish its bar.
+fn after_length(grid: Grid, patterns: [Pattern], length: Length, start_step: Int) -> Int
+    fails SectionError {
+  require start_step >= 0
+  claim if succeeds { is_end(grid, patterns, length, start_step, result) }
+  claim every end: Int {
+    if is_end(grid, patterns, length, start_step, end) and end <= Int.max_value() {
+      succeeds and result == end
+    }
+  }
+
+  match length {
+    :bars(count) => after_bars(grid, count, start_step)
+    :cycles(count) => after_cycles(patterns, count, start_step)
+    :until_realigned => next_realignment(patterns, start_step)
   }
 }
 
@@ -157,6 +169,24 @@ fn after_bars(grid: Grid, count: Int, start_step: Int) -> Int fails SectionError
 }
 
 fn after_cycles(patterns: [Pattern], count: Int, start_step: Int) -> Int fails SectionError {
+  require start_step >= 0
+  claim if succeeds { result > start_step and patterns.size > 0 and count >= 1 }
+  claim if succeeds {
+    any cycle: Int {
+      is_cycle(patterns, cycle) and result - start_step == count * cycle
+    }
+  }
+
+  claim every cycle: Int {
+    if patterns.size > 0 and count >= 1 and is_cycle(patterns, cycle) {
+      if start_step + count * cycle <= Int.max_value() {
+        succeeds and result == start_step + count * cycle
+      } else {
+        fails
+      }
+    }
+  }
+
   if count < 1 { fail :no_cycles }
   if patterns.is_empty() { fail :nothing_to_realign }
   cycle = cycle_steps(patterns) else fail :too_long
@@ -184,6 +214,15 @@ fn next_realignment(patterns: [Pattern], start_step: Int) -> Int fails SectionEr
 // The first bar line that's on this step or after it.
 fn bar_line_from(grid: Grid, step: Int) -> Int fails SectionError {
   require step >= 1
+  claim if succeeds {
+    result % grid.steps_per_bar == 0 and step <= result < step + grid.steps_per_bar
+  }
+
+  claim every line: Int {
+    if line % grid.steps_per_bar == 0 and step <= line < step + grid.steps_per_bar {
+      if line <= Int.max_value() { succeeds and result == line }
+    }
+  }
 
   next_multiple(grid.steps_per_bar, after: step - 1) else fail :too_long
 }
