@@ -1,8 +1,9 @@
 // What a listener can rely on, said in terms of the events that come out and not of how they're
 // made. This file is only here for its proofs.
 
-import ./polymeter { Event, Pattern, Section, file_name }
+import ./polymeter { Event, Fill, Length, Pattern, Section, Song, file_name }
 import ./src/event { are_ascending }
+import ./src/fill { covers }
 import ./src/ordering { are_distinct, ordered_before }
 import ./src/section { events_before, is_replaced, step_events }
 
@@ -60,6 +61,74 @@ pub proof fn hits_stay_in_their_steps(section: Section, pattern: Pattern, step: 
 
   index_splits(step, delay, section.grid.ticks_per_step)
   found_on_its_step(section, section.end_step, event)
+}
+
+// On each step of a fill, its name sounds exactly if the fill has a hit there, whatever a pattern
+// or another fill with that name has. It's swung like any other hit.
+pub proof fn fills_are_played(section: Section, fill: Fill, pattern: Pattern, at: Int, delay: Int) {
+  require section.fills.has(fill), fill == :opening(pattern) or fill == :closing(pattern)
+  require 0 <= at < pattern.steps.size, 0 <= delay < section.grid.ticks_per_step
+
+  spec step = at
+    + if fill is :opening(_) { section.start_step } else { section.end_step - pattern.steps.size }
+  spec tick = step * section.grid.ticks_per_step + delay
+  spec event = Event { tick, kind: :hit, pattern: pattern.name }
+  spec place_in_bar = step % section.grid.steps_per_bar
+
+  claim section.start_step <= step < section.end_step
+  claim section.events().has(event)
+    == (pattern.steps[at]
+      and delay == if place_in_bar % 2 == 1 { section.grid.swing_ticks } else { 0 })
+
+  prove covers(fill, section.start_step, section.end_step, step)
+  prove every other in section.fills {
+    if other.name() == pattern.name and covers(other, section.start_step, section.end_step, step) {
+      other == fill
+    }
+  }
+
+  index_splits(step, delay, section.grid.ticks_per_step)
+  found_on_its_step(section, section.end_step, event)
+}
+
+// A fill never loops or rings on: a name that no pattern has is only heard on its fills' steps.
+pub proof fn fills_are_played_once(section: Section, event: Event) {
+  require section.events().has(event)
+  require every pattern in section.patterns { pattern.name != event.pattern }
+
+  claim is_replaced(section, event.pattern, event.tick / section.grid.ticks_per_step)
+
+  found_on_its_step(section, section.end_step, event)
+}
+
+// Take a section's fills away, and it has the same loop boundaries.
+pub proof fn fills_never_touch_a_boundary(filled: Section, plain: Section, event: Event) {
+  require filled.grid == plain.grid, filled.patterns == plain.patterns
+  require filled.start_step == plain.start_step, filled.end_step == plain.end_step
+  require event.kind == :loop_start
+
+  claim filled.events().has(event) == plain.events().has(event)
+
+  found_on_its_step(filled, filled.end_step, event)
+  found_on_its_step(plain, plain.end_step, event)
+}
+
+// A section that's accepted with fills would start and end on the same steps without them.
+pub fn fills_never_move_a_section(
+  song: Song,
+  name: Str,
+  patterns: [Pattern],
+  length: Length,
+  finishes_bar: Bool,
+  fills: [Fill],
+) -> Bool {
+  claim result
+
+  var filled = copy song, plain = copy song
+  filled.add(name, patterns, length, finishes_bar, fills) catch _ { return true }
+  plain.add(name, patterns, length, finishes_bar) catch _ { return false }
+  (with_fills, without) = (filled.sections[song.sections.size], plain.sections[song.sections.size])
+  with_fills.start_step == without.start_step and with_fills.end_step == without.end_step
 }
 
 // Whatever the meter, and wherever the section began, nothing in the first step of a bar is late.

@@ -27,6 +27,7 @@ pub fn skip_silence(section: Section, step: Int) -> Int {
   require section.start_step <= step <= section.end_step
   claim step <= result <= section.end_step
   claim events_before(section, result) == events_before(section, step)
+  claim if section.patterns.is_empty() { result == section.end_step or is_filled(section, result) }
 
   if not section.patterns.is_empty() { return step }
 
