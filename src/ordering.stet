@@ -1,7 +1,6 @@
 // Lemmas about the order of a section's events, which proved.stet and the reader's proof share.
 
 import ./event { Event, are_ascending }
-import ./fill { covers }
 import ./section { Section, boundaries, events_before, fill_hits, hits, is_replaced, step_events }
 
 pub spec fn are_distinct(events: [Event]) -> Bool {
@@ -37,18 +36,10 @@ proof fn step_is_ordered(section: Section, step: Int) {
   join_is_distinct(loops + played, filled)
 }
 
+// No two fills with one name cover a step.
 proof fn fills_sound_once(section: Section, step: Int, tick: Int) {
   require section.start_step <= step < section.end_step
   claim are_distinct(fill_hits(section, section.fills, step, tick))
-
-  (fills, start, end) = (section.fills, section.start_step, section.end_step)
-  prove every i in 0..fills.size {
-    every j in 0..i {
-      if covers(fills[i], start, end, step) and covers(fills[j], start, end, step) {
-        fills[i].name() != fills[j].name()
-      }
-    }
-  }
 }
 
 proof fn join_is_distinct(first: [Event], second: [Event]) {

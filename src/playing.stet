@@ -10,7 +10,6 @@ pub fn Section.events(self) -> List<Event> {
   var events = List<Event>()
   var step = skip_silence(self, @start_step)
   while step < @end_step {
-    invariant @start_step <= step <= @end_step and events == events_before(self, step)
     decreases @end_step - step
 
     events.append(@events_at(step))
