@@ -1,5 +1,8 @@
 # Notes
 
+## Open question
+Should swing and a lay-back together be allowed to carry a hit to the next step? The ticket allows any amount under a step, on top of swing. But with 24 ticks to the step and swing 8, an off-beat hit that's laid back by 16 or more is swung onto or past the next step, against rule 2. On a section's last step it would also leave its section, and its file wouldn't read back, against rule 6. So for now a section is refused if it would play such a hit, and only then. To allow it inside a section, rule 2 would have to give way, and you'd have to say which step's live events hold that hit.
+
 ## Rules that must always hold
 1. A pattern's loops begin exactly on the multiples of its length in ticks, however long the song is.
 2. Swing delays only the off-beat steps of a bar, never its first, and never as far as the next step.
@@ -11,6 +14,8 @@
 8. Whatever writes failed or overlapped, reading a whole song gives me all of one song that was written, or refuses.
 9. After a write that succeeds, with nothing else changing the folder, reading the whole song gives exactly its sections and events.
 10. A fill never adds, removes or moves a loop boundary, and never changes where a section starts or ends.
+11. Laying a drum back never adds or drops a hit, never moves another drum's hit or any loop boundary, and never changes where a section starts or ends.
+12. A song in which every amount is 0 gives the same bytes as it did before drums could be laid back.
 
 ## Other rules
 - Patterns follow the song's clock, so one that enters late comes in partway through its loop. A section that plays until it realigns can therefore be very short: after 26 bars, 7 over 4 over 5 lasts 4 steps, and not 140. One cycle always lasts 140.
@@ -18,7 +23,10 @@
 - A section with no patterns has to be measured in bars. It's a rest, apart from any fills.
 - A section needn't end on a bar line or an on-beat step, unless it finishes its bar. The next one's length in bars or cycles is counted from where it ended, but the bar lines don't move.
 - Swing goes by the bar and not by the pattern, so a hit on a pattern's first step can be swung. The loop boundary is an event of its own, and never moves.
-- Within a step, the boundaries come first, then the patterns' hits, and then the fills' hits, each in the order given.
+- Among events that share a tick, the boundaries come first, then the patterns' hits, and then the fills' hits, each in the order given.
+- Laying back a pattern that's already laid back replaces its amount.
+- An amount below 0, or of a step or more, is refused when its section is added, even if the pattern has no hits. An amount that's only too much with swing is refused only if that drum is played on an off-beat step of that section. A hit that a fill covers isn't played.
+- A lay-back is only reported if nothing else is wrong with the section. The refusal names the first pattern at fault, or else the first fill.
 - A fill's hits are swung by their place in the bar. Fills don't count toward realigning or a cycle.
 - A section is refused if a fill is longer than it, after any finishing of the bar, or if two fills with one name cover the same step, even with rests. The refusal names the first fill that's too long or overlaps an earlier one. If it's both, it's called too long.
 - A section is refused if its length, or finishing its bar, would take it past the last tick. That's reported before anything about its fills.
@@ -29,5 +37,5 @@
 - If a section's file is a symbolic link, `write` fails as denied, wherever the link leads. One that's numbered past the song's end is removed, and what it leads to is kept. `read_section` is denied a link that leads out of the folder.
 - `read_song` refuses a song that doesn't start at tick 0, or whose files differ in their ticks per step. It counts a link past the song's end as a leftover, and fails if the folder itself is missing.
 - The first file says which song the folder holds. So if that's the odd one out, the refusal names the second.
-- Songs that differ in their grid, or in any name, pattern, fill or length, are different songs, even if they sound the same. A length counts by its steps, and not by how it was asked for.
+- Songs that differ in their grid, or in any name, pattern, fill, lay-back or length, are different songs, even if they sound the same. A length counts by its steps, and not by how it was asked for.
 - The reader accepts CR LF. It refuses a file that's cut short, that goes on after its end line, that doesn't end after it starts, that starts or ends between two steps, or whose ticks go backward or leave the section, and says on which line.
