@@ -50,8 +50,10 @@ pub fn Grid.tick_of(self, step: Int) -> Int {
   step * @ticks_per_step
 }
 
-// The tick at which a hit on this step is played. A step is off-beat if its place in its bar,
-// counted from 0, is odd.
+// A step is off-beat if its place in its bar, counted from 0, is odd.
+pub fn Grid.is_off_beat(self, step: Int) -> Bool { step % @steps_per_bar % 2 == 1 }
+
+// The tick at which a hit on this step is played.
 pub fn Grid.swung_tick_of(self, step: Int) -> Int {
   require 0 <= step < Int.max_value(), @reaches(step + 1)
   claim result
@@ -60,6 +62,24 @@ pub fn Grid.swung_tick_of(self, step: Int) -> Int {
   // A hit is never early, and never reaches the next step.
   claim step * @ticks_per_step <= result < (step + 1) * @ticks_per_step
 
-  is_off_beat = step % @steps_per_bar % 2 == 1
-  @tick_of(step) + if is_off_beat { @swing_ticks } else { 0 }
+  @tick_of(step) + if @is_off_beat(step) { @swing_ticks } else { 0 }
+}
+
+// How many strides it takes to get from this step to an off-beat one, or none if they never do. It
+// doesn't walk them, since a bar or a section can have trillions of steps.
+pub fn Grid.strides_to_off_beat(self, step: Int, stride: Int) -> Int? {
+  require step >= 0, stride >= 1
+
+  if @is_off_beat(step) { return 0 }
+  if @steps_per_bar % 2 == 0 {
+    return if stride % 2 == 1 { 1 } else { none }
+  }
+
+  // In an odd bar, each stride moves an even number of places, either forward or back. So it stays
+  // on the beat until it goes over an end of the bar.
+  place = step % @steps_per_bar
+  forward = stride % @steps_per_bar
+  if forward == 0 { return none }
+  if forward % 2 == 0 { return (@steps_per_bar - 1 - place) / forward + 1 }
+  place / (@steps_per_bar - forward) + 1
 }
