@@ -152,4 +152,8 @@ test "each refusal says what to mend" {
     == "the section would end past the last tick that an Int can hold"
   expect "{SectionError.fill_too_long("tom")}" == "the fill tom is longer than its section"
   expect "{SectionError.overlapping_fills("tom")}" == "two fills called tom cover the same step"
+  expect "{SectionError.bad_lay_back("tom")}"
+    == "tom has to be laid back by at least 0 ticks, and less than a step"
+  expect "{SectionError.reaches_next_step("tom")}"
+    == "with swing, tom is laid back as far as the next step"
 }

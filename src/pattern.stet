@@ -4,7 +4,11 @@ import ./multiples { least_common_multiple }
 import ./name { Name, is_name }
 
 // One drum's loop. Each step is true for a hit and false for a rest.
-pub type Pattern { pub readonly name: Name, pub readonly steps: List<Bool> } where steps.size >= 1
+pub type Pattern {
+  pub readonly name: Name,
+  pub readonly steps: List<Bool>,
+  pub readonly lay_back_ticks: Int = 0,
+} where steps.size >= 1
 
 // A `bad_step` holds the first character that's neither a hit nor a rest.
 pub type PatternError = bad_name | no_steps | bad_step(Char)
@@ -22,6 +26,7 @@ PatternError is Shown {
 pub fn Pattern.new(name: Str, steps: [Bool]) -> Pattern fails PatternError {
   claim succeeds == (is_name(name) and steps.size >= 1)
   claim if succeeds { result.name == name and result.steps == steps }
+  claim if succeeds { result.lay_back_ticks == 0 }
 
   if not is_name(name) { fail :bad_name }
   if steps.is_empty() { fail :no_steps }
@@ -35,6 +40,8 @@ pub fn Pattern.parse(name: Str, notation: Str) -> Pattern fails PatternError {
   claim if succeeds {
     result.name == name and result.steps == notation.bytes.map(symbol => symbol != '.')
   }
+
+  claim if succeeds { result.lay_back_ticks == 0 }
 
   var steps = List<Bool>()
   for symbol in notation.chars {
@@ -54,6 +61,14 @@ pub fn Pattern.parse(name: Str, notation: Str) -> Pattern fails PatternError {
 
 spec fn is_notation(text: [u8]) -> Bool {
   every symbol in text { symbol is 'x' | 'X' | '.' }
+}
+
+// The same pattern, with each hit played this many ticks late, on top of any swing. That replaces
+// any amount that it had. A pattern doesn't know how long a step is, so `Song.add` checks it.
+pub fn Pattern.laid_back(self, ticks: Int) -> Pattern {
+  claim result.name == @name and result.steps == @steps and result.lay_back_ticks == ticks
+
+  Pattern { ..self, lay_back_ticks: ticks }
 }
 
 // Whether one of the pattern's loops begins on this step of the song.

@@ -1,5 +1,5 @@
-// Turns a section into events. Swing keeps a hit inside its own step, so going through the steps in
-// order gives the events in order, with no sort.
+// Turns a section into events. A hit stays inside its own step, even if it's swung and laid back,
+// so only the events of one step ever have to be sorted.
 
 part of section
 
@@ -53,8 +53,9 @@ spec fn is_filled(section: Section, step: Int) -> Bool {
   any fill in section.fills { covers(fill, section.start_step, section.end_step, step) }
 }
 
-// The events of one step of the song, for a sequencer that plays as it goes. The loop boundaries
-// come first, then the patterns' hits, and then the fills' hits, each in the order given.
+// The events of one step of the song, for a sequencer that plays as it goes, in ascending tick
+// order. Within a tick, the loop boundaries come first, then the patterns' hits, and then the
+// fills' hits, each in the order given.
 pub fn Section.events_at(self, step: Int) -> List<Event> {
   require @start_step <= step < @end_step
   claim result == step_events(self, step)
@@ -75,7 +76,7 @@ pub fn Section.events_at(self, step: Int) -> List<Event> {
       == boundaries(@patterns, step, on_grid) + hits(self, @patterns[..at], step, swung)
 
     if each.hits_at(step) and not @has_fill_at(each.name, step) {
-      events.push(Event { tick: swung, kind: :hit, pattern: each.name })
+      events.push(Event { tick: swung + each.lay_back_ticks, kind: :hit, pattern: each.name })
     }
   }
 
@@ -86,10 +87,12 @@ pub fn Section.events_at(self, step: Int) -> List<Event> {
         + fill_hits(self, @fills[..at], step, swung)
 
     if @fill_step(each, step) == true {
-      events.push(Event { tick: swung, kind: :hit, pattern: each.name() })
+      tick = swung + each.pattern().lay_back_ticks
+      events.push(Event { tick, kind: :hit, pattern: each.name() })
     }
   }
 
+  events.sort_by(event => event.tick)
   events
 }
 

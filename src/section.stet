@@ -1,6 +1,6 @@
 // A stretch of the song in which some patterns play against each other.
 
-part playing
+part laying_back, playing
 
 import ./event { Event, EventKind, are_ascending }
 import ./fill { Fill, covers, do_fit, strikes }
@@ -36,6 +36,8 @@ pub type SectionError =
   | too_long
   | fill_too_long(Text)
   | overlapping_fills(Text)
+  | bad_lay_back(Text)
+  | reaches_next_step(Text)
 
 SectionError is Shown {
   fn text(self) -> Text {
@@ -48,6 +50,8 @@ SectionError is Shown {
       :too_long => "the section would end past the last tick that an Int can hold"
       :fill_too_long(name) => "the fill {name} is longer than its section"
       :overlapping_fills(name) => "two fills called {name} cover the same step"
+      :bad_lay_back(name) => "{name} has to be laid back by at least 0 ticks, and less than a step"
+      :reaches_next_step(name) => "with swing, {name} is laid back as far as the next step"
     }
   }
 }
@@ -119,6 +123,7 @@ pub fn plan(
   end_step = if finishes_bar { bar_line_from(grid, due_step) } else { due_step }
   if not grid.reaches(end_step) { fail :too_long }
   check_fills(fills, start_step, end_step)
+  check_lay_backs(grid, patterns, fills, start_step, end_step)
   Section { name, grid, patterns, fills, start_step, end_step }
 }
 
