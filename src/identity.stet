@@ -39,4 +39,7 @@ fn add_pattern(edit hash: Sha256, keyword: Str, pattern: Pattern) {
   hash.add("{keyword} {pattern.name}\nsteps ")
   hash.add(pattern.steps.map(is_hit => if is_hit { u8('x') } else { u8('.') }))
   hash.add("\n")
+
+  // An amount of 0 has no line, so a song keeps the id that it had before there were amounts.
+  if pattern.lay_back_ticks != 0 { hash.add("laid-back {pattern.lay_back_ticks}\n") }
 }

@@ -58,3 +58,23 @@ test "songs that differ only in their fills have different ids, even if they sou
 
   expect Set.of(songs.map(song => song_id(song))).size == songs.size
 }
+
+test "songs that differ only in their lay-backs have different ids, even if they sound the same" {
+  (drum, silent) = (Pattern.parse("a", "x."), Pattern.parse("b", "."))
+  var ids = List<Text>()
+  for first in [0, 1, 11] {
+    for second in [0, 1, 11] {
+      (one, other) = (drum.laid_back(first), silent.laid_back(second))
+      parts: List<(List<Pattern>, List<Fill>)> = [
+        ([one, other], []),
+        ([one], [:opening(other)]),
+        ([], [:opening(one), :closing(other)]),
+      ]
+      for (patterns, fills) in parts {
+        ids.push(song_id([plan("a", Grid(24), patterns, :bars(1), start_step: 0, fills: fills)]))
+      }
+    }
+  }
+
+  expect Set.of(ids).size == ids.size
+}

@@ -1,6 +1,7 @@
 import codec
 import grants { fake_folder }
-import polymeter { Event, Fill, Grid, Pattern, Song, read_song }
+import io
+import polymeter { Event, Fill, Grid, Pattern, Song, SongError, read_song }
 import sha256
 import system { FakeDisk }
 import ./helpers { clips_of, empty_song, hat, kick, step_ranges, ticks_of, trio }
@@ -152,4 +153,19 @@ test "a hit can be laid back to the last tick that a song can have" {
   var song = Song(Grid(Int.max_value(), swing_ticks: Int.max_value() - 1, steps_per_bar: 1))
   song.add("a", [crash().laid_back(Int.max_value() - 1)], :bars(1))
   expect ticks_of(song.sections[0], :hit, "crash") == [Int.max_value() - 1]
+}
+
+test "a section of a song that differs only in a lay-back is named" {
+  for (folder, ticks) in [("one", 0), ("other", 5)] {
+    var song = empty_song()
+    song.add("a", [kick()], :bars(1))
+    song.add("b", [snare().laid_back(ticks)], :bars(1))
+    song.write(grants.writable("songs/{folder}"))
+  }
+
+  Fs.files["songs/one/section-002.drums"] = io.read("songs/other/section-002.drums")
+  expect read_song(grants.readable("songs/one")) fails SongError {
+    file: "section-002.drums",
+    problem: :other_song,
+  }
 }
