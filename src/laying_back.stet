@@ -9,6 +9,7 @@ fn check_lay_backs(grid: Grid, patterns: [Pattern], fills: [Fill], start: Int, e
   require 0 <= start < end
 
   for each in patterns {
+    if each.lay_back_ticks == 0 { continue }
     (from, to) = uncovered_steps(fills, each.name, start, end)
     check_lay_back(grid, each, origin: 0, from, to)
   }

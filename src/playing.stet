@@ -92,7 +92,7 @@ pub fn Section.events_at(self, step: Int) -> List<Event> {
     }
   }
 
-  events.sort_by(event => event.tick)
+  if events.size > 1 { events.sort_by(event => event.tick) }
   events
 }
 
