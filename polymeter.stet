@@ -88,7 +88,8 @@ pub fn Song.add(
       succeeds
         == (is_name(name)
           and section.have_distinct_names(patterns)
-          and fill.do_fit(fills, start, end))
+          and fill.do_fit(fills, start, end)
+          and section.can_lay_back(@grid, patterns, fills, start, end))
     }
   }
 

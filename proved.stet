@@ -1,11 +1,15 @@
 // What a listener can rely on, said in terms of the events that come out and not of how they're
 // made. This file is only here for its proofs.
 
-import ./polymeter { Event, Fill, Length, Pattern, Section, Song, file_name }
-import ./src/event { are_ascending }
-import ./src/fill { covers }
-import ./src/ordering { are_distinct, ordered_before }
-import ./src/section { events_before, is_replaced, step_events }
+import ./polymeter { Event, Fill, Grid, Length, Pattern, Section, Song, file_name }
+import ./src/event { are_ascending, are_distinct }
+import ./src/fill { covers, strikes }
+import ./src/ordering { given_once_in_their_step, ordered_before }
+import ./src/pattern { are_aligned, is_cycle }
+import ./src/section {
+  boundaries, events_before, fill_hits, given_events, hits, is_planned_end, is_replaced,
+  step_events,
+}
 
 // Events are in ascending tick order, inside their section, and none is played twice.
 pub proof fn events_are_in_order(section: Section) {
@@ -45,7 +49,7 @@ pub proof fn loops_are_aligned(section: Section, pattern: Pattern, tick: Int) {
 
 // Where no fill takes its place, a pattern sounds during a step exactly if it has a hit there.
 // That's on the step's first tick, unless the step has an odd place in its bar, and then it's late
-// by the swing.
+// by the swing. Either way, it's later still by the pattern's lay-back.
 pub proof fn hits_stay_in_their_steps(section: Section, pattern: Pattern, step: Int, delay: Int) {
   require section.patterns.has(pattern), section.start_step <= step < section.end_step
   require 0 <= delay < section.grid.ticks_per_step
@@ -54,17 +58,18 @@ pub proof fn hits_stay_in_their_steps(section: Section, pattern: Pattern, step: 
   spec tick = step * section.grid.ticks_per_step + delay
   spec event = Event { tick, kind: :hit, pattern: pattern.name }
   spec place_in_bar = step % section.grid.steps_per_bar
+  spec swing = if place_in_bar % 2 == 1 { section.grid.swing_ticks } else { 0 }
 
   claim section.events().has(event)
-    == (pattern.steps[step % pattern.steps.size]
-      and delay == if place_in_bar % 2 == 1 { section.grid.swing_ticks } else { 0 })
+    == (pattern.steps[step % pattern.steps.size] and delay == swing + pattern.lay_back_ticks)
 
   index_splits(step, delay, section.grid.ticks_per_step)
   found_on_its_step(section, section.end_step, event)
 }
 
 // On each step of a fill, its name sounds exactly if the fill has a hit there, whatever a pattern
-// or another fill with that name has. It's swung like any other hit.
+// or another fill with that name has. It's swung like any other hit, and laid back by the fill's
+// own amount.
 pub proof fn fills_are_played(section: Section, fill: Fill, pattern: Pattern, at: Int, delay: Int) {
   require section.fills.has(fill), fill == :opening(pattern) or fill == :closing(pattern)
   require 0 <= at < pattern.steps.size, 0 <= delay < section.grid.ticks_per_step
@@ -74,11 +79,11 @@ pub proof fn fills_are_played(section: Section, fill: Fill, pattern: Pattern, at
   spec tick = step * section.grid.ticks_per_step + delay
   spec event = Event { tick, kind: :hit, pattern: pattern.name }
   spec place_in_bar = step % section.grid.steps_per_bar
+  spec swing = if place_in_bar % 2 == 1 { section.grid.swing_ticks } else { 0 }
 
   claim section.start_step <= step < section.end_step
   claim section.events().has(event)
-    == (pattern.steps[at]
-      and delay == if place_in_bar % 2 == 1 { section.grid.swing_ticks } else { 0 })
+    == (pattern.steps[at] and delay == swing + pattern.lay_back_ticks)
 
   prove covers(fill, section.start_step, section.end_step, step)
   prove every other in section.fills {
@@ -113,8 +118,9 @@ pub proof fn fills_never_touch_a_boundary(filled: Section, plain: Section, event
   found_on_its_step(plain, plain.end_step, event)
 }
 
-// A section that's accepted with fills would start and end on the same steps without them.
-pub fn fills_never_move_a_section(
+// A section that's accepted would start and end on the same steps with no fills and nothing laid
+// back.
+pub fn fills_and_lay_backs_never_move_a_section(
   song: Song,
   name: Str,
   patterns: [Pattern],
@@ -126,19 +132,39 @@ pub fn fills_never_move_a_section(
 
   var filled = copy song, plain = copy song
   filled.add(name, patterns, length, finishes_bar, fills) catch _ { return true }
-  plain.add(name, patterns, length, finishes_bar) catch _ { return false }
+  straight = patterns.map(pattern => pattern.laid_back(0))
+  proof ends_alike(
+    song.grid,
+    patterns,
+    straight,
+    length,
+    finishes_bar,
+    song.end_step(),
+    filled.end_step(),
+  )
+  plain.add(name, straight, length, finishes_bar) catch _ { return false }
   (with_fills, without) = (filled.sections[song.sections.size], plain.sections[song.sections.size])
   with_fills.start_step == without.start_step and with_fills.end_step == without.end_step
 }
 
-// Whatever the meter, and wherever the section began, nothing in the first step of a bar is late.
-pub proof fn downbeats_are_never_late(section: Section, event: Event) {
+// Whatever the meter, and wherever the section began, nothing in the first step of a bar is late,
+// unless it's a hit that's laid back, and then by just that much.
+pub proof fn downbeats_are_never_swung(section: Section, event: Event) {
   require section.events().has(event)
 
   spec size = section.grid.ticks_per_step
   spec step = event.tick / size
+  spec delay = event.tick - step * size
 
-  claim if step % section.grid.steps_per_bar == 0 { event.tick == step * size }
+  claim if step % section.grid.steps_per_bar == 0 and delay != 0 {
+    event.kind == :hit
+      and ((any pattern in section.patterns {
+        pattern.name == event.pattern and pattern.lay_back_ticks == delay
+      })
+        or any fill in section.fills {
+          fill.name() == event.pattern and fill.pattern().lay_back_ticks == delay
+        })
+  }
 
   found_on_its_step(section, section.end_step, event)
 }
@@ -162,9 +188,83 @@ proof fn found_on_its_step(section: Section, end: Int, event: Event) {
 
   claim events_before(section, end).has(event)
     == (section.start_step * size <= event.tick < end * size
-      and step_events(section, event.tick / size).has(event))
+      and is_due(section, event.tick / size, event))
 
-  if end > section.start_step { found_on_its_step(section, end - 1, event) }
+  if end > section.start_step {
+    found_on_its_step(section, end - 1, event)
+    given_once_in_their_step(section, end - 1)
+    prove step_events(section, end - 1).has(event) == given_events(section, end - 1).has(event)
+    given_when_due(section, end - 1, event)
+  }
+}
+
+// Whether the event is one of this step's.
+spec fn is_due(section: Section, step: Int, event: Event) -> Bool {
+  is_boundary(section, step, event)
+    or is_pattern_hit(section, step, event)
+    or is_fill_hit(section, step, event)
+}
+
+spec fn is_boundary(section: Section, step: Int, event: Event) -> Bool {
+  event.kind == :loop_start
+    and event.tick == step * section.grid.ticks_per_step
+    and any pattern in section.patterns {
+      pattern.name == event.pattern and step % pattern.steps.size == 0
+    }
+}
+
+spec fn is_pattern_hit(section: Section, step: Int, event: Event) -> Bool {
+  step >= 0 and not is_replaced(section, event.pattern, step) and any pattern in section.patterns {
+    pattern.steps[step % pattern.steps.size] and is_hit_of(pattern, section.grid, step, event)
+  }
+}
+
+spec fn is_fill_hit(section: Section, step: Int, event: Event) -> Bool {
+  any fill in section.fills {
+    strikes(fill, section.start_step, section.end_step, step)
+      and is_hit_of(fill.pattern(), section.grid, step, event)
+  }
+}
+
+spec fn is_hit_of(pattern: Pattern, grid: Grid, step: Int, event: Event) -> Bool {
+  swing = if step % grid.steps_per_bar % 2 == 1 { grid.swing_ticks } else { 0 }
+  event.kind == :hit
+    and event.pattern == pattern.name
+    and event.tick == step * grid.ticks_per_step + swing + pattern.lay_back_ticks
+}
+
+proof fn given_when_due(section: Section, step: Int, event: Event) {
+  require section.start_step <= step < section.end_step
+  claim given_events(section, step).has(event) == is_due(section, step, event)
+
+  on_grid = section.grid.tick_of(step)
+  swung = section.grid.swung_tick_of(step)
+  loops = boundaries(section.patterns, step, on_grid)
+  played = hits(section, section.patterns, step, swung)
+  filled = fill_hits(section, section.fills, step, swung)
+  prove given_events(section, step) == loops + played + filled
+  prove loops.has(event) == is_boundary(section, step, event)
+  prove played.has(event) == is_pattern_hit(section, step, event)
+  prove filled.has(event) == is_fill_hit(section, step, event)
+}
+
+// Only the lengths of its patterns decide where a section ends.
+proof fn ends_alike(
+  grid: Grid,
+  patterns: [Pattern],
+  others: [Pattern],
+  length: Length,
+  finishes_bar: Bool,
+  start: Int,
+  end: Int,
+) {
+  require patterns.size == others.size,
+    every at, pattern in patterns { pattern.steps == others[at].steps }
+  claim is_planned_end(grid, patterns, length, finishes_bar, start, end)
+    == is_planned_end(grid, others, length, finishes_bar, start, end)
+
+  prove every step: Int { are_aligned(patterns, step) == are_aligned(others, step) }
+  prove every steps: Int { is_cycle(patterns, steps) == is_cycle(others, steps) }
 }
 
 proof fn whole_loops(tick: Int, ticks_per_step: Int, steps: Int) {

@@ -14,3 +14,9 @@ pub spec fn are_ascending(events: [Event]) -> Bool {
     every j in 0..i { events[j].tick <= events[i].tick }
   }
 }
+
+pub spec fn are_distinct(events: [Event]) -> Bool {
+  every i in 0..events.size {
+    every j in 0..i { events[j] != events[i] }
+  }
+}

@@ -52,7 +52,12 @@ pub spec fn covers(fill: Fill, start: Int, end: Int, step: Int) -> Bool {
   }
 }
 
-// Whether it has a hit there.
+// Whether a fill with this name covers it.
+pub spec fn is_covered(fills: [Fill], name: Str, start: Int, end: Int, step: Int) -> Bool {
+  any fill in fills { fill.name() == name and covers(fill, start, end, step) }
+}
+
+// Whether the fill has a hit there.
 pub spec fn strikes(fill: Fill, start: Int, end: Int, step: Int) -> Bool {
   covers(fill, start, end, step) and match fill {
     :opening(pattern) => pattern.steps[step - start]

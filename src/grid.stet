@@ -69,6 +69,12 @@ pub fn Grid.swung_tick_of(self, step: Int) -> Int {
 // doesn't walk them, since a bar or a section can have trillions of steps.
 pub fn Grid.strides_to_off_beat(self, step: Int, stride: Int) -> Int? {
   require step >= 0, stride >= 1
+  claim if result is some(count) { count >= 0 and lands_off_beat(self, step, stride, count) }
+  claim every count: Int {
+    if count >= 0 and lands_off_beat(self, step, stride, count) {
+      result is some(least) and least <= count
+    }
+  }
 
   if @is_off_beat(step) { return 0 }
   if @steps_per_bar % 2 == 0 {
@@ -80,6 +86,37 @@ pub fn Grid.strides_to_off_beat(self, step: Int, stride: Int) -> Int? {
   place = step % @steps_per_bar
   forward = stride % @steps_per_bar
   if forward == 0 { return none }
-  if forward % 2 == 0 { return (@steps_per_bar - 1 - place) / forward + 1 }
-  place / (@steps_per_bar - forward) + 1
+
+  back = @steps_per_bar - forward
+  on_beat = if forward % 2 == 0 { (@steps_per_bar - 1 - place) / forward } else { place / back }
+  spec drift = if forward % 2 == 0 { forward } else { -back }
+  prove every count in 0..=on_beat { (step + count * stride) % @steps_per_bar % 2 == 0 } by {
+    prove 0 <= place + count * drift < @steps_per_bar
+    drifts(step, stride, count, @steps_per_bar, drift)
+  }
+
+  prove -@steps_per_bar <= place + (on_beat + 1) * drift < 2 * @steps_per_bar
+  prove not (0 <= place + (on_beat + 1) * drift < @steps_per_bar)
+  proof drifts(step, stride, on_beat + 1, @steps_per_bar, drift)
+  on_beat + 1
+}
+
+pub spec fn lands_off_beat(grid: Grid, step: Int, stride: Int, count: Int) -> Bool {
+  (step + count * stride) % grid.steps_per_bar % 2 == 1
+}
+
+// Where some strides lead from an on-beat step of an odd bar, if each moves `drift` places.
+proof fn drifts(step: Int, stride: Int, count: Int, bar: Int, drift: Int) {
+  require step >= 0, stride >= 1, count >= 0, bar >= 1, bar % 2 == 1, step % bar % 2 == 0
+  require drift % 2 == 0, drift == stride % bar or drift == stride % bar - bar
+
+  spec moved = step % bar + count * drift
+  spec reached = (step + count * stride) % bar
+
+  claim if -bar <= moved < 2 * bar { (reached % 2 == 0) == (0 <= moved < bar) }
+
+  prove moved % 2 == 0
+  prove if 0 <= moved < bar { reached == moved }
+  prove if bar <= moved < 2 * bar { reached == moved - bar }
+  prove if -bar <= moved < 0 { reached == moved + bar }
 }

@@ -4,9 +4,50 @@
 
 part of section
 
+// Each amount is allowed, and each hit that's played comes before the next step.
+pub spec fn can_lay_back(
+  grid: Grid,
+  patterns: [Pattern],
+  fills: [Fill],
+  start: Int,
+  end: Int,
+) -> Bool {
+  (every pattern in patterns { can_lay_back_pattern(grid, pattern, fills, start, end) })
+    and every fill in fills { can_lay_back_fill(grid, fill, start, end) }
+}
+
+spec fn can_lay_back_pattern(
+  grid: Grid,
+  pattern: Pattern,
+  fills: [Fill],
+  start: Int,
+  end: Int,
+) -> Bool {
+  0 <= pattern.lay_back_ticks < grid.ticks_per_step and every step in start..end {
+    if step >= 0
+        and pattern.steps[step % pattern.steps.size]
+        and not is_covered(fills, pattern.name, start, end, step) {
+      stays_in_step(grid, pattern, step)
+    }
+  }
+}
+
+spec fn can_lay_back_fill(grid: Grid, fill: Fill, start: Int, end: Int) -> Bool {
+  0 <= fill.pattern().lay_back_ticks < grid.ticks_per_step and every step in start..end {
+    if strikes(fill, start, end, step) { stays_in_step(grid, fill.pattern(), step) }
+  }
+}
+
+spec fn stays_in_step(grid: Grid, pattern: Pattern, step: Int) -> Bool {
+  swing = if step % grid.steps_per_bar % 2 == 1 { grid.swing_ticks } else { 0 }
+  swing + pattern.lay_back_ticks < grid.ticks_per_step
+}
+
 fn check_lay_backs(grid: Grid, patterns: [Pattern], fills: [Fill], start: Int, end: Int)
     fails SectionError {
   require 0 <= start < end
+  proved require do_fit(fills, start, end)
+  claim succeeds == can_lay_back(grid, patterns, fills, start, end)
 
   for each in patterns {
     if each.lay_back_ticks == 0 { continue }
@@ -24,6 +65,10 @@ fn check_lay_backs(grid: Grid, patterns: [Pattern], fills: [Fill], start: Int, e
 fn check_lay_back(grid: Grid, pattern: Pattern, origin: Int, from: Int, to: Int)
     fails SectionError {
   require 0 <= origin <= from, to >= 0
+  claim succeeds
+    == (0 <= pattern.lay_back_ticks < grid.ticks_per_step and every step in from..to {
+      if pattern.steps[(step - origin) % pattern.steps.size] { stays_in_step(grid, pattern, step) }
+    })
 
   if not (0 <= pattern.lay_back_ticks < grid.ticks_per_step) { fail :bad_lay_back(pattern.name) }
   if pattern.lay_back_ticks < grid.ticks_per_step - grid.swing_ticks { return }
@@ -31,18 +76,79 @@ fn check_lay_back(grid: Grid, pattern: Pattern, origin: Int, from: Int, to: Int)
   // Each hit of the first loop that's heard comes again after every `size` steps.
   size = pattern.steps.size
   for step in from..from + min(size, to - from) {
-    if pattern.hits_at(step - origin)
-        and grid.strides_to_off_beat(step, stride: size) is some(loops)
-        and loops <= (to - 1 - step) / size {
+    invariant every later in from..to {
+      if (later - from) % size < step - from and pattern.steps[(later - origin) % size] {
+        stays_in_step(grid, pattern, later)
+      }
+    }
+
+    prove every later in from..to {
+      ((later - from) % size == step - from) == (later >= step and (later - step) % size == 0)
+    }
+
+    prove every later in step..to {
+      if (later - step) % size == 0 { (later - origin) % size == (step - origin) % size }
+    }
+
+    if pattern.hits_at(step - origin) and comes_off_beat(grid, step, size, to) {
       fail :reaches_next_step(pattern.name)
     }
   }
+}
+
+// Whether this step is off-beat, or any of those before `end` that are whole loops after it.
+fn comes_off_beat(grid: Grid, step: Int, loop_size: Int, end: Int) -> Bool {
+  require 0 <= step < end, loop_size >= 1
+  claim result == has_off_beat(grid, step, loop_size, end)
+
+  found = grid.strides_to_off_beat(step, stride: loop_size)
+  most = (end - 1 - step) / loop_size
+  prove every later in step..end {
+    if is_off_beat_again(grid, step, loop_size, later) { found is some(loops) and loops <= most }
+  } by {
+    loops_between(grid, step, loop_size, end, later)
+  }
+
+  loops = found else return false
+  proof if loops <= most { step_after_loops(grid, step, loop_size, end, loops) }
+  loops <= most
+}
+
+spec fn has_off_beat(grid: Grid, step: Int, loop_size: Int, end: Int) -> Bool {
+  any later in step..end { is_off_beat_again(grid, step, loop_size, later) }
+}
+
+spec fn is_off_beat_again(grid: Grid, step: Int, loop_size: Int, later: Int) -> Bool {
+  loop_size >= 1 and (later - step) % loop_size == 0 and later % grid.steps_per_bar % 2 == 1
+}
+
+proof fn loops_between(grid: Grid, step: Int, loop_size: Int, end: Int, later: Int) {
+  require 0 <= step <= later < end, loop_size >= 1
+  require is_off_beat_again(grid, step, loop_size, later)
+
+  spec loops = (later - step) / loop_size
+
+  claim 0 <= loops <= (end - 1 - step) / loop_size and lands_off_beat(grid, step, loop_size, loops)
+}
+
+proof fn step_after_loops(grid: Grid, step: Int, loop_size: Int, end: Int, loops: Int) {
+  require 0 <= step < end, loop_size >= 1
+  require 0 <= loops <= (end - 1 - step) / loop_size, lands_off_beat(grid, step, loop_size, loops)
+  claim has_off_beat(grid, step, loop_size, end)
+
+  later = step + loops * loop_size
+  prove step <= later < end and is_off_beat_again(grid, step, loop_size, later)
 }
 
 // The steps of a section that no fill with this name covers. Fills are at its ends, so those steps
 // are all in a row, from the first number up to the second.
 fn uncovered_steps(fills: [Fill], name: Str, start: Int, end: Int) -> (Int, Int) {
   require 0 <= start < end
+  proved require do_fit(fills, start, end)
+  claim start <= result.0 <= end and start <= result.1 <= end
+  claim every step in start..end {
+    is_covered(fills, name, start, end, step) == not (result.0 <= step < result.1)
+  }
 
   var from = start, to = end
   for each in fills {

@@ -1,12 +1,8 @@
 // Lemmas about the order of a section's events, which proved.stet and the reader's proof share.
 
-import ./event { Event, are_ascending }
-import ./section { Section, boundaries, events_before, fill_hits, hits, is_replaced, step_events }
-
-pub spec fn are_distinct(events: [Event]) -> Bool {
-  every i in 0..events.size {
-    every j in 0..i { events[j] != events[i] }
-  }
+import ./event { Event, are_ascending, are_distinct }
+import ./section {
+  Section, boundaries, events_before, fill_hits, given_events, hits, is_replaced, step_events,
 }
 
 proof fn step_is_ordered(section: Section, step: Int) {
@@ -16,6 +12,18 @@ proof fn step_is_ordered(section: Section, step: Int) {
   spec size = section.grid.ticks_per_step
 
   claim are_ascending(events) and are_distinct(events)
+  claim every event in events { step * size <= event.tick < (step + 1) * size }
+
+  given_once_in_their_step(section, step)
+}
+
+pub proof fn given_once_in_their_step(section: Section, step: Int) {
+  require section.start_step <= step < section.end_step
+
+  spec events = given_events(section, step)
+  spec size = section.grid.ticks_per_step
+
+  claim are_distinct(events)
   claim every event in events { step * size <= event.tick < (step + 1) * size }
 
   on_grid = section.grid.tick_of(step)

@@ -92,7 +92,9 @@ pub fn Section.events_at(self, step: Int) -> List<Event> {
     }
   }
 
-  if events.size > 1 { events.sort_by(event => event.tick) }
+  prove events == given_events(self, step)
+  proof given_once_in_their_step(self, step)
+  sort_by_tick(edit events)
   events
 }
 
@@ -120,6 +122,11 @@ pub spec fn events_before(section: Section, end: Int) -> [Event] {
 }
 
 pub spec fn step_events(section: Section, step: Int) -> [Event] {
+  in_tick_order(given_events(section, step))
+}
+
+// A step's events, in the order that their patterns and fills were given.
+pub spec fn given_events(section: Section, step: Int) -> [Event] {
   on_grid = step * section.grid.ticks_per_step
   place_in_bar = step % section.grid.steps_per_bar
   swung = if place_in_bar % 2 == 0 { on_grid } else { on_grid + section.grid.swing_ticks }
@@ -147,13 +154,14 @@ pub spec fn fill_hits(section: Section, fills: [Fill], step: Int, tick: Int) -> 
 
 // Whether a fill takes the place of the pattern with this name on this step.
 pub spec fn is_replaced(section: Section, name: Str, step: Int) -> Bool {
-  any fill in section.fills {
-    fill.name() == name and covers(fill, section.start_step, section.end_step, step)
-  }
+  is_covered(section.fills, name, section.start_step, section.end_step, step)
 }
 
 // No section has a tick outside this range, but a spec function needs a value there.
 spec fn events_for(patterns: [Pattern], kind: EventKind, tick: Int) -> [Event] {
   if not (0 <= tick <= Int.max_value()) { return [] }
-  patterns.map(each => Event { tick, kind, pattern: each.name })
+  patterns.map(each => {
+    played = tick + if kind == :hit { each.lay_back_ticks } else { 0 }
+    Event { tick: if played <= Int.max_value() { played } else { 0 }, kind, pattern: each.name }
+  })
 }

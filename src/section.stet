@@ -3,11 +3,13 @@
 part laying_back, playing
 
 import ./event { Event, EventKind, are_ascending }
-import ./fill { Fill, covers, do_fit, strikes }
-import ./grid { Grid }
+import ./fill { Fill, covers, do_fit, is_covered, strikes }
+import ./grid { Grid, lands_off_beat }
 import ./multiples { next_multiple }
 import ./name { Name, is_name }
+import ./ordering { given_once_in_their_step }
 import ./pattern { Pattern, are_aligned, cycle_steps, is_cycle }
+import ./sorting { in_tick_order, sort_by_tick }
 
 // How long a section lasts. `until_realigned` ends it at the next step on which all of its patterns
 // begin a loop together. A cycle is as long as they take from one such step to the next, but
@@ -26,6 +28,7 @@ pub type Section {
   // An event names its pattern, so two with one name couldn't be told apart.
   claim have_distinct_names(@patterns)
   claim do_fit(@fills, @start_step, @end_step)
+  claim can_lay_back(@grid, @patterns, @fills, @start_step, @end_step)
 
 pub type SectionError =
   | bad_name
@@ -113,7 +116,10 @@ pub fn plan(
   claim every end: Int {
     if is_planned_end(grid, patterns, length, finishes_bar, start_step, end) and grid.reaches(end) {
       succeeds
-        == (is_name(name) and have_distinct_names(patterns) and do_fit(fills, start_step, end))
+        == (is_name(name)
+          and have_distinct_names(patterns)
+          and do_fit(fills, start_step, end)
+          and can_lay_back(grid, patterns, fills, start_step, end))
     }
   }
 
