@@ -118,6 +118,116 @@ pub proof fn fills_never_touch_a_boundary(filled: Section, plain: Section, event
   found_on_its_step(plain, plain.end_step, event)
 }
 
+// Change a section's lay-backs, and each hit is still heard during the same step. That goes both
+// ways, so none is added or dropped.
+pub proof fn lay_backs_keep_every_hit(one: Section, other: Section, event: Event) {
+  require differ_only_in_lay_backs(one, other), one.events().has(event)
+
+  spec size = one.grid.ticks_per_step
+
+  claim any moved in other.events() {
+    moved.kind == event.kind
+      and moved.pattern == event.pattern
+      and moved.tick / size == event.tick / size
+  }
+
+  step = event.tick / size
+  found_on_its_step(one, one.end_step, event)
+  covered_alike(one, other, event.pattern, step)
+  given_once_in_their_step(other, step)
+  prove any moved in given_events(other, step) {
+    moved.kind == event.kind and moved.pattern == event.pattern
+  } by {
+    prove if is_boundary(one, step, event) { given_events(other, step).has(event) } by {
+      given_when_due(other, step, event)
+    }
+
+    prove every at, pattern in one.patterns {
+      if pattern.name == event.pattern
+          and pattern.steps[step % pattern.steps.size]
+          and not is_replaced(one, event.pattern, step) {
+        given_events(other, step)
+          .any(moved => moved.kind == :hit and moved.pattern == event.pattern)
+      }
+    }
+
+    prove every at, fill in one.fills {
+      if fill.name() == event.pattern and strikes(fill, one.start_step, one.end_step, step) {
+        given_events(other, step)
+          .any(moved => moved.kind == :hit and moved.pattern == event.pattern)
+      }
+    }
+  }
+
+  prove every moved in given_events(other, step) {
+    moved.tick / size == step and events_before(other, other.end_step).has(moved)
+  } by {
+    given_when_due(other, step, moved)
+    found_on_its_step(other, other.end_step, moved)
+  }
+}
+
+// Nor is one doubled, since no drum is heard twice during a step.
+pub proof fn a_drum_strikes_once_in_a_step(section: Section, hit: Event, other: Event) {
+  require section.events().has(hit), section.events().has(other)
+  require hit.kind == :hit, other.kind == :hit, hit.pattern == other.pattern
+  require hit.tick / section.grid.ticks_per_step == other.tick / section.grid.ticks_per_step
+  claim hit == other
+
+  found_on_its_step(section, section.end_step, hit)
+  found_on_its_step(section, section.end_step, other)
+}
+
+// No loop boundary moves, and nor does a hit of a drum whose own amounts are as they were.
+pub proof fn lay_backs_move_nothing_else(one: Section, other: Section, event: Event) {
+  require differ_only_in_lay_backs(one, other)
+  require event.kind == :loop_start or is_laid_back_alike(one, other, event.pattern)
+  claim one.events().has(event) == other.events().has(event)
+
+  step = event.tick / one.grid.ticks_per_step
+  found_on_its_step(one, one.end_step, event)
+  found_on_its_step(other, other.end_step, event)
+  covered_alike(one, other, event.pattern, step)
+  prove is_boundary(one, step, event) == is_boundary(other, step, event)
+  prove is_pattern_hit(one, step, event) == is_pattern_hit(other, step, event)
+  prove is_fill_hit(one, step, event) == is_fill_hit(other, step, event)
+}
+
+spec fn differ_only_in_lay_backs(one: Section, other: Section) -> Bool {
+  one.grid == other.grid
+    and one.start_step == other.start_step
+    and one.end_step == other.end_step
+    and one.patterns.size == other.patterns.size
+    and one.fills.size == other.fills.size
+    and (every at in 0..one.patterns.size { are_alike(one.patterns[at], other.patterns[at]) })
+    and every at in 0..one.fills.size {
+      are_alike(one.fills[at].pattern(), other.fills[at].pattern())
+        and (one.fills[at] is :opening(_)) == (other.fills[at] is :opening(_))
+    }
+}
+
+spec fn are_alike(one: Pattern, other: Pattern) -> Bool {
+  one.name == other.name and one.steps == other.steps
+}
+
+spec fn is_laid_back_alike(one: Section, other: Section, name: Str) -> Bool {
+  (every at, pattern in one.patterns {
+    if pattern.name == name { other.patterns.get(at) == pattern }
+  })
+    and every at, fill in one.fills {
+      if fill.name() == name { other.fills.get(at) == fill }
+    }
+}
+
+proof fn covered_alike(one: Section, other: Section, name: Str, step: Int) {
+  require differ_only_in_lay_backs(one, other)
+  claim is_replaced(one, name, step) == is_replaced(other, name, step)
+  claim every at in 0..one.fills.size {
+    strikes(one.fills[at], one.start_step, one.end_step, step)
+      == strikes(other.fills[at], one.start_step, one.end_step, step)
+  }
+}
+
 // A section that's accepted would start and end on the same steps with no fills and nothing laid
 // back.
 pub fn fills_and_lay_backs_never_move_a_section(
