@@ -63,7 +63,6 @@ pub proof fn hits_stay_in_their_steps(section: Section, pattern: Pattern, step: 
   claim section.events().has(event)
     == (pattern.steps[step % pattern.steps.size] and delay == swing + pattern.lay_back_ticks)
 
-  index_splits(step, delay, section.grid.ticks_per_step)
   found_on_its_step(section, section.end_step, event)
 }
 
@@ -374,7 +373,6 @@ proof fn ends_alike(
     == is_planned_end(grid, others, length, finishes_bar, start, end)
 
   prove every step: Int { are_aligned(patterns, step) == are_aligned(others, step) }
-  prove every steps: Int { is_cycle(patterns, steps) == is_cycle(others, steps) }
 }
 
 proof fn whole_loops(tick: Int, ticks_per_step: Int, steps: Int) {

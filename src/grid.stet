@@ -95,8 +95,6 @@ pub fn Grid.strides_to_off_beat(self, step: Int, stride: Int) -> Int? {
     drifts(step, stride, count, @steps_per_bar, drift)
   }
 
-  prove -@steps_per_bar <= place + (on_beat + 1) * drift < 2 * @steps_per_bar
-  prove not (0 <= place + (on_beat + 1) * drift < @steps_per_bar)
   proof drifts(step, stride, on_beat + 1, @steps_per_bar, drift)
   on_beat + 1
 }
@@ -115,7 +113,6 @@ proof fn drifts(step: Int, stride: Int, count: Int, bar: Int, drift: Int) {
 
   claim if -bar <= moved < 2 * bar { (reached % 2 == 0) == (0 <= moved < bar) }
 
-  prove moved % 2 == 0
   prove if 0 <= moved < bar { reached == moved }
   prove if bar <= moved < 2 * bar { reached == moved - bar }
   prove if -bar <= moved < 0 { reached == moved + bar }

@@ -82,14 +82,6 @@ fn check_lay_back(grid: Grid, pattern: Pattern, origin: Int, from: Int, to: Int)
       }
     }
 
-    prove every later in from..to {
-      ((later - from) % size == step - from) == (later >= step and (later - step) % size == 0)
-    }
-
-    prove every later in step..to {
-      if (later - step) % size == 0 { (later - origin) % size == (step - origin) % size }
-    }
-
     if pattern.hits_at(step - origin) and comes_off_beat(grid, step, size, to) {
       fail :reaches_next_step(pattern.name)
     }

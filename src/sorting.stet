@@ -6,7 +6,6 @@ pub fn sort_by_tick(edit events: List<Event>) {
   claim if are_distinct(old events) { events == in_tick_order(old events) }
 
   if events.size > 1 { events.sort_by(event => event.tick) }
-  prove are_in_order_of(events, old events)
   proof if are_distinct(old events) { has_one_order(events, in_tick_order(old events), old events) }
 }
 
