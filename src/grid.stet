@@ -53,7 +53,7 @@ pub fn Grid.tick_of(self, step: Int) -> Int {
 // A step is off-beat if its place in its bar, counted from 0, is odd.
 pub fn Grid.is_off_beat(self, step: Int) -> Bool { step % @steps_per_bar % 2 == 1 }
 
-// The tick at which a hit on this step is played.
+// The tick at which a hit on this step is played, before any lay-back.
 pub fn Grid.swung_tick_of(self, step: Int) -> Int {
   require 0 <= step < Int.max_value(), @reaches(step + 1)
   claim result

@@ -28,12 +28,16 @@ fn check_link_out(place: Path) {
   check(io.read_text("{place}/outside") == "keep", "the file outside is as it was")
 }
 
-fn check_large_section(place: Path) {
-  patterns = [7, 11, 13, 17, 19].map(steps => Pattern.parse("drum {steps}", "x".repeat(steps)))
+fn check_large_section(place: Path, lay_backs: [Int; 5]) {
+  var patterns = List<Pattern>()
+  for at, steps in [7, 11, 13, 17, 19] {
+    patterns.push(Pattern.parse("drum {steps}", "x".repeat(steps)).laid_back(lay_backs[at]))
+  }
+
   var song = Song(Grid(24, swing_ticks: 8))
   song.add("drift", patterns, :until_realigned)
 
-  // Neither of these folders exists yet.
+  // None of these folders exists yet.
   folder = grants.writable("{place}/songs/large")
   song.write(folder)
 
@@ -48,6 +52,7 @@ fn check_large_section(place: Path) {
 fn main() {
   io.with_temp_folder(place => {
     check_link_out(place)
-    check_large_section(place)
+    check_large_section("{place}/straight", lay_backs: [0, 0, 0, 0, 0])
+    check_large_section("{place}/laid back", lay_backs: [15, 9, 9, 0, 3])
   })
 }
