@@ -18,6 +18,7 @@ fn main() {
   kick = Pattern.parse("kick", "x...")
   clave = Pattern.parse("clave", "x..x.")
   hat = Pattern.parse("hi-hat", "x.xx.x.")
+  snare = Pattern.parse("snare", "....x...")
   roll = Pattern.parse("snare", "x.xxxxxx")
   crash = Pattern.parse("crash", "x")
 
@@ -26,7 +27,9 @@ fn main() {
 
   // The whole drift is 140 steps. Four more reach the bar line, and the roll leads up to it.
   song.add("drift", [kick, clave, hat], :cycles(1), finishes_bar: true, fills: [:closing(roll)])
-  song.add("chorus", [kick, hat], :bars(8), fills: [:opening(crash)])
+
+  // The snare sits 5 ticks behind the kick.
+  song.add("chorus", [kick, snare.laid_back(5), hat], :bars(8), fills: [:opening(crash)])
 
   // A few long patterns can take billions of steps to realign, so limit the size of a file.
   folder = grants.writable("song").with_max_file_size(100_000_000)
@@ -41,17 +44,20 @@ fn main() {
 |-|-|
 | `Grid(ticks_per_step, swing_ticks = 0, steps_per_bar = 16)` | Sets the song's timing. At 96 ticks to the quarter note, a sixteenth-note step is 24. Swing has to be less than a step. |
 | `Pattern.parse(name, "x..x.")`, `Pattern(name, [true, false])` | Makes a pattern of hits and rests. |
+| `pattern.laid_back(ticks)` | Returns the same pattern, with each hit played that many ticks late. It works for a fill too, as in `:closing(roll.laid_back(6))`. |
 | `song.add(name, patterns, length, finishes_bar = false, fills = [])` | Adds a section that lasts `:bars(n)`, `:cycles(n)` or `:until_realigned`. With `finishes_bar`, it plays on to the next bar line, unless it ends on one anyway. |
 | `:opening(pattern)`, `:closing(pattern)` | Makes a `Fill`, which plays the pattern's steps once, from the section's first step or up to its last. |
 | `song.sections[i].events()` | Returns all of a section's events. Its `start_step` and `end_step` tell you its length first. |
-| `song.sections[i].events_at(step)` | Returns one step's events, for live playback. It panics unless the step is in the section. |
+| `song.sections[i].events_at(step)` | Returns one step's events in tick order, for live playback. It panics unless the step is in the section. |
 | `song.write(folder)` | Saves the sections as section-001.drums, section-002.drums and so on, and removes any higher-numbered ones. |
 | `read_song(folder.readable)` | Reads back every section in order, or refuses if the folder isn't one whole song. |
 | `read_section(folder.readable, i)` | Reads back the file for `song.sections[i]`, which `file_name(i)` names. It can't tell which song that's from. |
 
-Steps and ticks count from 0 at the start of the song, and every pattern follows that clock. A new section doesn't restart its patterns, and `:until_realigned` plays to the next step on which they all begin a loop. That can be soon, so to hear the whole drift, use `:cycles`. A cycle is the least common multiple of the patterns' lengths, and they're counted from the section's start. Bar lines fall on the multiples of the bar's length, wherever sections begin or end. A step is off-beat if its place in its bar, counted from 0, is odd. So a downbeat is never swung, and hits on the same step always sound together.
+Steps and ticks count from 0 at the start of the song, and every pattern follows that clock. A new section doesn't restart its patterns, and `:until_realigned` plays to the next step on which they all begin a loop. That can be soon, so to hear the whole drift, use `:cycles`. A cycle is the least common multiple of the patterns' lengths, and they're counted from the section's start. Bar lines fall on the multiples of the bar's length, wherever sections begin or end. A step is off-beat if its place in its bar, counted from 0, is odd. So a downbeat is never swung, and hits on the same step sound together, unless they're laid back by different amounts.
 
 On the steps that it covers, its rests included, a fill takes the place of the section's pattern with the same name, if there is one. That pattern keeps its loop boundaries, and a fill has none. A closing fill ends where the section does, after any finishing of the bar. A section is refused with `:fill_too_long(name)` if a fill is longer than it, and with `:overlapping_fills(name)` if two with one name cover the same step. For a count-in, give a section fills and no patterns, and measure it in bars.
+
+A lay-back moves a drum's hits on every step, on top of any swing, and leaves its loop boundaries alone. A fill has its own amount. `song.add` refuses an amount that's negative, or a whole step or more, with `:bad_lay_back(name)`. A hit also has to come before the next step, so it refuses with `:reaches_next_step(name)` if a drum is played on an off-beat step, and its amount and the swing add up to a step or more. With 24 ticks to the step and swing 8, any drum can be laid back by 15, and one that's only played on the beat by 23.
 
 Writing takes time for every step, even a silent one, and more if there are many patterns or fills. But if the section has no patterns, only its fills' steps take time. It holds one step in memory at a time. `events()` and `read_section` hold a whole section, and `read_song` a whole song.
 
@@ -77,7 +83,7 @@ A write that's killed leaves a hidden file, such as `.section-001.drums.dabf5ab0
     hit 144 open hat
     end 192
 
-A file is UTF-8, and every line ends with a line break. `song` is the same in all of a song's files. It's a SHA-256 digest of the song's grid, sections, patterns and fills, so writing the same song twice gives the same bytes. `section-number` counts from 1 to `section-count`. `loop` marks where a pattern begins a loop, and is never swung. `hit` is a note, with its swing applied. Each has a tick, and then the pattern's or the fill's name, which is the rest of the line. `end` is the first tick after the section.
+A file is UTF-8, and every line ends with a line break. `song` is the same in all of a song's files. It's a SHA-256 digest of the song's grid, sections, patterns, fills and lay-backs, so writing the same song twice gives the same bytes. `section-number` counts from 1 to `section-count`. `loop` marks where a pattern begins a loop, and is never swung. `hit` is a note, with its swing and lay-back applied. Each has a tick, and then the pattern's or the fill's name, which is the rest of the line. `end` is the first tick after the section.
 
 A file that begins `polymeter 1` lacks the next three lines. `read_section` still reads it, but `read_song` can't tell whose it is, and says to write the song again.
 
@@ -86,14 +92,15 @@ You can delete or move a file's hits by hand. It's still read, alone or in its s
 ## What's proved
 For every song whose ticks fit in an Int:
 - A pattern has a loop boundary on each multiple of its length in ticks that falls in its section, and nowhere else. That holds under a fill too, and a fill has none of its own.
-- Each hit of a fill is played once, as is each hit of a pattern that no fill with its name covers, and nothing else is. An on-beat hit is on the grid. An off-beat one is late by the swing, and comes before the next step. Nothing on a bar's first step is late.
-- Within a step, the boundaries come first, then the patterns' hits, and then the fills' hits, each in the order given. `events()` is what `events_at` gives for each step in turn.
-- Each section starts where the last one ended, and lasts the bars or cycles that were asked for, or until its patterns first realign. One that finishes its bar ends on a bar line, less than a bar later than it would have. Fills never change where it starts or ends.
-- A section is refused if a fill is longer than it, or two with one name cover the same step. A valid section is only refused if it's too long, and a refusal leaves the song as it was.
+- Each hit of a fill is played once, as is each hit of a pattern that no fill with its name covers, and nothing else is. A hit is late by its own pattern's or fill's lay-back, and by the swing too if it's off-beat, and comes before the next step. Nothing on a bar's first step is swung.
+- Changing a section's lay-backs adds and drops no hit, and moves no loop boundary and no other drum's hit. A pattern that's just been made isn't laid back.
+- Among events that share a tick, the boundaries come first, then the patterns' hits, and then the fills' hits, each in the order given. `events()` is what `events_at` gives for each step in turn.
+- Each section starts where the last one ended, and lasts the bars or cycles that were asked for, or until its patterns first realign. One that finishes its bar ends on a bar line, less than a bar later than it would have. Fills and lay-backs never change where it starts or ends.
+- A section is refused if a fill is longer than it, or two with one name cover the same step. It's refused if an amount is negative or isn't less than a step, or a hit that's played would reach the next step. A valid section is only refused if it's too long, and a refusal leaves the song as it was.
 - `Pattern.parse` makes one step of each x, X or dot, and refuses any other symbol. A name is only refused as malformed if it's empty or has a line break.
 - A section's events are in ascending tick order, and the text that's written for them reads back as exactly those events.
 - When `write` succeeds, it has saved every section to the file for its index, marked with the song's id, its number and the count of sections, and has removed each section file past the song's end that the folder listed, even if the song is empty. It never saves or removes any other file, and never removes what it finds to be a folder. No two sections share a file, and no file's name has a slash.
-- `read_section` reads the file for the index that it's given, and sets no size limit beyond the grant's. If that file holds a section's text, in either version of the format, it returns that section's name, ticks per step, start, end and events. A file doesn't hold the swing, the bar length, the patterns or the fills.
+- `read_section` reads the file for the index that it's given, and sets no size limit beyond the grant's. If that file holds a section's text, in either version of the format, it returns that section's name, ticks per step, start, end and events. A file doesn't hold the swing, the bar length, the patterns, the fills or the amounts.
 - If each file that `read_song` reads was written for some song, and no two of those songs share an id, any sections that it gives are all of one of them. That holds however the files are mixed up or replaced as it reads. It only gives no sections if it found no section file.
 - If a song's files are all in place and can be read, and the folder lists no section file past them, `read_song` gives exactly that song or fails with an `io.Error`. It never succeeds if it finds one past them.
 - The sections that `read_song` gives start at tick 0 and join up, even if the files were edited.
@@ -101,11 +108,11 @@ For every song whose ticks fit in an Int:
 
 The proofs about files stop at the calls to the grant, and don't cover what the disk then holds, or the hidden file that the grant saves through. So these are only tested:
 - That a section's text is handed to its save unchanged, and is what a later read finds. The tests include a chain of 1,001 sections, and on a real disk, a section of 1.7 million events.
-- That `write` and `read_song` have no `io.Error` when the disk works. That `write` creates a missing folder, and soon ends under a size limit, however long the section is. That a long silence around a fill is written at once.
+- That `write` and `read_song` have no `io.Error` when the disk works. That `write` creates a missing folder, and soon ends under a size limit, however long the section is. That a long silence around a fill is written at once, and that a lay-back is checked at once, however long its section is.
 - That a file stays whole through a crash, a failing disk, a second writer or a reader, and that writing again mends the song.
 - That `write` and `read_song` work together on a disk: after a write that succeeds, the song reads back, and after failed or overlapping ones, it's all of one song or is refused.
-- That songs which differ, even just in their fills, have different ids, which also rests on SHA-256, and that the same song gives the same bytes.
-- That the files' names and format are the ones above, that a file which is cut short or goes on after its end line is refused, which error each mistake gets, and which file or fill a refusal names.
+- That songs which differ, even just in their fills or lay-backs, have different ids, which also rests on SHA-256, and that the same song gives the same bytes. That a song with nothing laid back has the bytes that earlier versions wrote.
+- That the files' names and format are the ones above, that a file which is cut short or goes on after its end line is refused, which error each mistake gets, and which file, pattern or fill a refusal names.
 
 The tests also compare whole songs with a drum machine that counts ticks one by one.
 
