@@ -55,7 +55,17 @@ pub fn Song.new(grid: Grid) -> Song {
 pub fn Song.end_step(self) -> Int {
   claim result == @sections.sum(each => each.end_step - each.start_step)
 
+  proof lengths_add_up(self, @sections.size)
   @sections.last()?.end_step else 0
+}
+
+proof fn lengths_add_up(song: Song, count: Int) {
+  require 0 <= count <= song.sections.size
+  decreases count
+  claim song.sections[..count].sum(each => each.end_step - each.start_step)
+    == if count == 0 { 0 } else { song.sections[count - 1].end_step }
+
+  if count > 0 { lengths_add_up(song, count - 1) }
 }
 
 // Adds a section to the end of the song. One with no patterns is a rest, apart from its fills. With
