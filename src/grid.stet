@@ -91,6 +91,7 @@ pub fn Grid.strides_to_off_beat(self, step: Int, stride: Int) -> Int? {
   on_beat = if forward % 2 == 0 { (@steps_per_bar - 1 - place) / forward } else { place / back }
   spec drift = if forward % 2 == 0 { forward } else { -back }
   prove every count in 0..=on_beat { (step + count * stride) % @steps_per_bar % 2 == 0 } by {
+    // These strides all stay inside the bar.
     prove 0 <= place + count * drift < @steps_per_bar
     drifts(step, stride, count, @steps_per_bar, drift)
   }
