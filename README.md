@@ -90,29 +90,46 @@ A file that begins `polymeter 1` lacks the next three lines. `read_section` stil
 You can delete or move a file's hits by hand. It's still read, alone or in its song, if its ticks make sense.
 
 ## What's proved
-For every song whose ticks fit in an Int:
-- A pattern has a loop boundary on each multiple of its length in ticks that falls in its section, and nowhere else. That holds under a fill too, and a fill has none of its own.
-- Each hit of a fill is played once, as is each hit of a pattern that no fill with its name covers, and nothing else is. A hit is late by its own pattern's or fill's lay-back, and by the swing too if it's off-beat, and comes before the next step. Nothing on a bar's first step is swung.
-- Changing a section's lay-backs adds and drops no hit, and moves no loop boundary and no other drum's hit. A pattern that's just been made isn't laid back.
-- Among events that share a tick, the boundaries come first, then the patterns' hits, and then the fills' hits, each in the order given. `events()` is what `events_at` gives for each step in turn.
-- Each section starts where the last one ended, and lasts the bars or cycles that were asked for, or until its patterns first realign. One that finishes its bar ends on a bar line, less than a bar later than it would have. Fills and lay-backs never change where it starts or ends.
-- A section is refused if a fill is longer than it, or two with one name cover the same step. It's refused if an amount is negative or isn't less than a step, or a hit that's played would reach the next step. A valid section is only refused if it's too long, and a refusal leaves the song as it was.
-- `Pattern.parse` makes one step of each x, X or dot, and refuses any other symbol. A name is only refused as malformed if it's empty or has a line break.
-- A section's events are in ascending tick order, and the text that's written for them reads back as exactly those events.
-- When `write` succeeds, it has saved every section to the file for its index, marked with the song's id, its number and the count of sections, and has removed each section file past the song's end that the folder listed, even if the song is empty. It never saves or removes any other file, and never removes what it finds to be a folder. No two sections share a file, and no file's name has a slash.
-- `read_section` reads the file for the index that it's given, and sets no size limit beyond the grant's. If that file holds a section's text, in either version of the format, it returns that section's name, ticks per step, start, end and events. A file doesn't hold the swing, the bar length, the patterns, the fills or the amounts.
-- If each file that `read_song` reads was written for some song, and no two of those songs share an id, any sections that it gives are all of one of them. That holds however the files are mixed up or replaced as it reads. It only gives no sections if it found no section file.
-- If a song's files are all in place and can be read, and the folder lists no section file past them, `read_song` gives exactly that song or fails with an `io.Error`. It never succeeds if it finds one past them.
-- The sections that `read_song` gives start at tick 0 and join up, even if the files were edited.
-- No file, even an edited one, is read as events that are out of order or outside their section, or as a section that takes no time, or starts or ends between two steps. Other edits, such as a deleted or moved hit, aren't noticed.
+These hold for every song whose ticks fit in an Int.
 
-The proofs about files stop at the calls to the grant, and don't cover what the disk then holds, or the hidden file that the grant saves through. So these are only tested:
+Playing:
+- A pattern has a loop boundary on each multiple of its length in ticks that falls in its section, and nowhere else. That holds under a fill too, and a fill has none of its own.
+- Each hit of a fill is played once. So is each hit of a pattern, unless a fill with its name covers that step. Nothing else is played.
+- A hit is late by its own pattern's or fill's lay-back, and by the swing too if it's off-beat. It always comes before the next step. Nothing on a bar's first step is swung.
+- Changing a section's lay-backs adds and drops no hit, and moves no loop boundary and no other drum's hit. A new pattern isn't laid back.
+- A section's events are in ascending tick order. Among those that share a tick, the boundaries come first, then the patterns' hits, and then the fills' hits, each in the order given.
+- `events()` is what `events_at` gives for each step in turn.
+
+Building a song:
+- Each section starts where the last one ended, and lasts the bars or cycles that were asked for, or until its patterns first realign. One that finishes its bar ends on a bar line, less than a bar later than it would have. Fills and lay-backs never change where it starts or ends.
+- A refusal leaves the song as it was. `song.add` refuses a section if, and only if:
+  - its name is empty or has a line break, or two of its patterns share a name
+  - it has less than one bar or cycle, or has no patterns and isn't measured in bars
+  - it would end past the last tick that an Int can hold
+  - a fill is longer than it, or two fills with one name cover the same step
+  - a lay-back is negative, is a step or more, or would carry a hit that's played to the next step
+- `Pattern.parse` makes one step of each x, X or dot. It refuses any other symbol, no steps at all, or a name that's empty or has a line break, and nothing else.
+
+Writing and reading:
+- A section's text reads back as exactly its name, ticks per step, start, end and events. It doesn't hold the swing, the bar length, the patterns, the fills or the lay-backs.
+- When `write` succeeds, it has saved each section to its own file, marked with the song's id, the section's number and the count of sections. It has also removed each section file that it found past the song's end, even if the song is empty.
+- `write` never saves or removes any other file, and never removes what it finds to be a folder. No file's name has a slash.
+- `read_section` reads the file for the index that it's given, in either version of the format. It sets no size limit beyond the grant's.
+- `read_song` never gives a mix of songs or a part of one, even if files are swapped as it reads. It only gives no sections if it found no section file. This supposes that the files are as `write` saved them, and that different songs have different ids.
+- If a song's files are all in place as `write` saved them, and can be read, `read_song` gives exactly that song or fails with an `io.Error`. But it always refuses if it finds a section file past the song's end.
+- Even an edited file is only read if its events are in order and inside its section, and that section is one or more whole steps of the grid. The sections that `read_song` gives always start at tick 0 and join up. Other edits aren't noticed, such as a hit or a loop boundary that's been added, deleted or moved.
+
+The proofs about files stop at the calls to the grant. They don't cover what the disk then holds, or the hidden file that the grant saves through. These are only tested:
 - That a section's text is handed to its save unchanged, and is what a later read finds. The tests include a chain of 1,001 sections, and on a real disk, a section of 1.7 million events.
-- That `write` and `read_song` have no `io.Error` when the disk works. That `write` creates a missing folder, and soon ends under a size limit, however long the section is. That a long silence around a fill is written at once, and that a lay-back is checked at once, however long its section is.
+- That `write` and `read_song` have no `io.Error` when the disk works, and that `write` creates a missing folder.
 - That a file stays whole through a crash, a failing disk, a second writer or a reader, and that writing again mends the song.
 - That `write` and `read_song` work together on a disk: after a write that succeeds, the song reads back, and after failed or overlapping ones, it's all of one song or is refused.
-- That songs which differ, even just in their fills or lay-backs, have different ids, which also rests on SHA-256, and that the same song gives the same bytes. That a song with nothing laid back has the bytes that earlier versions wrote.
-- That the files' names and format are the ones above, that a file which is cut short or goes on after its end line is refused, which error each mistake gets, and which file, pattern or fill a refusal names.
+- That songs which differ, even just in their fills or lay-backs, have different ids, which also rests on SHA-256.
+- That the same song gives the same bytes, and that one with nothing laid back has the bytes that earlier versions wrote.
+- That the files' names and format are the ones above, that a file which is cut short or goes on after its end line is refused, and that `read_song` refuses a `polymeter 1` file.
+- Which error each mistake gets, and which file, pattern or fill a refusal names.
+- That a long silence around a fill is written at once if the section has no patterns, and that a lay-back is checked at once, however long its section is.
+- That a size limit stops a write, however long the section is. It limits bytes and not time, so nearly silent patterns of thousands of steps can take minutes to reach 100 MB.
 
 The tests also compare whole songs with a drum machine that counts ticks one by one.
 
