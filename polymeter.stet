@@ -250,7 +250,7 @@ pub fn read_section(folder: grants.Readable, index: Size) -> Clip fails io.Error
 
   // Whatever it holds, the events are in order, inside a section that ends after it starts.
   claim if succeeds { grants.Readable.read returned _ and result.is_in_order() }
-  claim if succeeds { result.has_whole_steps() }
+  claim if succeeds { result.is_on_grid() }
 
   reading.parse(folder.read(file_name(index))).clip
 }
@@ -311,7 +311,7 @@ fn read_sections(folder: grants.Readable) -> List<Clip> fails io.Error | SongErr
   // Even if the files have been edited, the sections' ticks make sense, and join up.
   claim if succeeds { result.size >= 1 and joining.are_joined(result) }
   claim if succeeds {
-    every clip in result { clip.is_in_order() and clip.has_whole_steps() }
+    every clip in result { clip.is_in_order() and clip.is_on_grid() }
   }
 
   var clips = List<Clip>(), previous: Place? = none
@@ -397,7 +397,7 @@ fn read_file(folder: grants.Readable, index: Size) -> SectionFile fails io.Error
   }
 
   claim if succeeds { grants.Readable.read returned _ }
-  claim if succeeds { result.clip.is_in_order() and result.clip.has_whole_steps() }
+  claim if succeeds { result.clip.is_in_order() and result.clip.is_on_grid() }
 
   bytes = folder.read(file_name(index)) catch error {
     if error.reason is :missing | :is_folder { refuse(index, :missing) }

@@ -15,6 +15,12 @@ pub spec fn are_ascending(events: [Event]) -> Bool {
   }
 }
 
+// Only a hit may fall between two steps.
+pub spec fn are_on_grid(events: [Event], ticks_per_step: Int) -> Bool {
+  ticks_per_step >= 1
+    and every event in events { event.kind == :hit or event.tick % ticks_per_step == 0 }
+}
+
 pub spec fn are_distinct(events: [Event]) -> Bool {
   every i in 0..events.size {
     every j in 0..i { events[j] != events[i] }

@@ -1,7 +1,7 @@
 // Reads the format that writing.stet describes. The reader of each part claims that if the writer's
 // bytes for a value come next, it returns that value and moves past them.
 
-import ./event { Event, EventKind, are_ascending }
+import ./event { Event, EventKind, are_ascending, are_on_grid }
 import ./name { Name }
 import ./ordering { ordered_before }
 import ./identity { Place, SongId }
@@ -56,9 +56,12 @@ pub spec fn Clip.is_in_order(self) -> Bool {
     and every event in @events { @start_tick <= event.tick < @end_tick }
 }
 
-// The section starts and ends on the grid, so each event falls in one of its whole steps.
-pub spec fn Clip.has_whole_steps(self) -> Bool {
-  @ticks_per_step >= 1 and @start_tick % @ticks_per_step == 0 and @end_tick % @ticks_per_step == 0
+// The section starts and ends on a step, and nothing in it but a hit falls between two.
+pub spec fn Clip.is_on_grid(self) -> Bool {
+  @ticks_per_step >= 1
+    and @start_tick % @ticks_per_step == 0
+    and @end_tick % @ticks_per_step == 0
+    and are_on_grid(@events, @ticks_per_step)
 }
 
 // The part of a file that hasn't been read, and the number of the last line that has.
@@ -74,7 +77,7 @@ pub fn parse(bytes: [u8]) -> SectionFile fails FormatError {
   }
 
   // Even a file that someone has edited can't give ticks that make no sense.
-  claim if succeeds { result.clip.is_in_order() and result.clip.has_whole_steps() }
+  claim if succeeds { result.clip.is_in_order() and result.clip.is_on_grid() }
 
   var input = Input { rest: bytes }
   place = input.place()
@@ -120,7 +123,7 @@ fn Input.clip(edit self) -> Clip fails FormatError {
     if bytes == section_bytes(section) { succeeds and result.is_copy_of(section) }
   }
 
-  claim if succeeds { result.is_in_order() and result.has_whole_steps() }
+  claim if succeeds { result.is_in_order() and result.is_on_grid() }
 
   (name, ticks_per_step, start_tick) = @head()
   prove every section: Section {
