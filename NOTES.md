@@ -16,6 +16,7 @@ Should swing and a lay-back together be allowed to carry a hit to the next step?
 10. A fill never adds, removes or moves a loop boundary, and never changes where a section starts or ends.
 11. Laying a drum back never adds or drops a hit, never moves another drum's hit or any loop boundary, and never changes where a section starts or ends.
 12. A song in which every amount is 0 gives the same bytes as it did before drums could be laid back.
+13. Every loop boundary that's read from a file, edited or not, is on a step.
 
 ## Other rules
 - Patterns follow the song's clock, so one that enters late comes in partway through its loop. A section that plays until it realigns can therefore be very short: after 26 bars, 7 over 4 over 5 lasts 4 steps, and not 140. One cycle always lasts 140.
@@ -38,4 +39,4 @@ Should swing and a lay-back together be allowed to carry a hit to the next step?
 - `read_song` refuses a song that doesn't start at tick 0, or whose files differ in their ticks per step. It counts a link past the song's end as a leftover, and fails if the folder itself is missing.
 - The first file says which song the folder holds. So if that's the odd one out, the refusal names the second.
 - Songs that differ in their grid, or in any name, pattern, fill, lay-back or length, are different songs, even if they sound the same. A length counts by its steps, and not by how it was asked for.
-- The reader accepts CR LF. It refuses a file that's cut short, that goes on after its end line, that doesn't end after it starts, that starts or ends between two steps, or whose ticks go backward or leave the section, and says on which line.
+- The reader accepts CR LF. It refuses a file that's cut short, that goes on after its end line, that doesn't end after it starts, that starts or ends between two steps, or whose ticks go backward or leave the section, and says on which line. A loop boundary that's both too early and between two steps is called out of order.

@@ -87,7 +87,10 @@ A file is UTF-8, and every line ends with a line break. `song` is the same in al
 
 A file that begins `polymeter 1` lacks the next three lines. `read_section` still reads it, but `read_song` can't tell whose it is, and says to write the song again.
 
-You can delete or move a file's hits by hand. It's still read, alone or in its song, if its ticks make sense.
+## Editing a file by hand
+You can delete or move a file's hits by hand. It's still read, alone or in its song, if its ticks make sense. A hit may fall on any tick of its section, but a file with a loop boundary between two steps is refused as damaged, with `:between_steps` and that line's number.
+
+Some slips can't be told from a real song, and are read with no warning. Among them are a boundary that's moved by whole steps, a doubled hit, a last section that's made longer, and two lines that are joined into one long name.
 
 ## What's proved
 These hold for every song whose ticks fit in an Int.
@@ -117,7 +120,7 @@ Writing and reading:
 - `read_section` reads the file for the index that it's given, in either version of the format. It sets no size limit beyond the grant's.
 - `read_song` never gives a mix of songs or a part of one, even if files are swapped as it reads. It only gives no sections if it found no section file. This supposes that the files are as `write` saved them, and that different songs have different ids.
 - If a song's files are all in place as `write` saved them, and can be read, `read_song` gives exactly that song or fails with an `io.Error`. But it always refuses if it finds a section file past the song's end.
-- Even an edited file is only read if its events are in order and inside its section, and that section is one or more whole steps of the grid. The sections that `read_song` gives always start at tick 0 and join up. Other edits aren't noticed, such as a hit or a loop boundary that's been added, deleted or moved.
+- Even an edited file is only read if its events are in order and inside its section, that section is one or more whole steps of the grid, and every loop boundary is on a step. The sections that `read_song` gives always start at tick 0 and join up.
 
 The proofs about files stop at the calls to the grant. They don't cover what the disk then holds, or the hidden file that the grant saves through. These are only tested:
 - That a section's text is handed to its save unchanged, and is what a later read finds. The tests include a chain of 1,001 sections, and on a real disk, a section of 1.7 million events.

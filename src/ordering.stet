@@ -1,6 +1,6 @@
 // Lemmas about the order of a section's events, which proved.stet and the reader's proof share.
 
-import ./event { Event, are_ascending, are_distinct }
+import ./event { Event, are_ascending, are_distinct, are_on_grid }
 import ./section {
   Section, boundaries, events_before, fill_hits, given_events, hits, is_replaced, step_events,
 }
@@ -11,7 +11,7 @@ proof fn step_is_ordered(section: Section, step: Int) {
   spec events = step_events(section, step)
   spec size = section.grid.ticks_per_step
 
-  claim are_ascending(events) and are_distinct(events)
+  claim are_ascending(events) and are_distinct(events) and are_on_grid(events, size)
   claim every event in events { step * size <= event.tick < (step + 1) * size }
 
   given_once_in_their_step(section, step)
@@ -23,7 +23,7 @@ pub proof fn given_once_in_their_step(section: Section, step: Int) {
   spec events = given_events(section, step)
   spec size = section.grid.ticks_per_step
 
-  claim are_distinct(events)
+  claim are_distinct(events) and are_on_grid(events, size)
   claim every event in events { step * size <= event.tick < (step + 1) * size }
 
   on_grid = section.grid.tick_of(step)
@@ -62,7 +62,7 @@ pub proof fn ordered_before(section: Section, end: Int) {
   spec events = events_before(section, end)
   spec size = section.grid.ticks_per_step
 
-  claim are_ascending(events) and are_distinct(events)
+  claim are_ascending(events) and are_distinct(events) and are_on_grid(events, size)
   claim every event in events { section.start_step * size <= event.tick < end * size }
 
   if end > section.start_step {

@@ -33,7 +33,7 @@ pub table FormatProblem | message: Str {
   bad_number            | "a number is malformed or out of range"
   bad_name              | "a name is missing, or isn't one line of UTF-8"
   out_of_order          | "this tick is too early to follow the line before"
-  between_steps         | "a section can't start or end between two steps"
+  between_steps         | "a section or a loop can't start or end between two steps"
 }
 
 FormatError is Shown {
@@ -131,7 +131,7 @@ fn Input.clip(edit self) -> Clip fails FormatError {
       start_tick == section.start_step * section.grid.ticks_per_step
         and @rest
           == events_before(section, section.end_step).flat_map(event_bytes) + end_bytes(section)
-        and are_next(@rest, events_before(section, section.end_step), start_tick)
+        and are_next(@rest, events_before(section, section.end_step), start_tick, ticks_per_step)
         and events_before(section, section.end_step).size <= bytes.size
     }
   } by {
@@ -139,7 +139,7 @@ fn Input.clip(edit self) -> Clip fails FormatError {
     no_line_is_empty(events_before(section, section.end_step))
   }
 
-  events = @events(start_tick)
+  events = @events(start_tick, ticks_per_step)
   end_tick = @number_of("end", least: 0)
   if end_tick <= (events.last()?.tick else start_tick) { @reject(:out_of_order) }
   if end_tick % ticks_per_step != 0 { @reject(:between_steps) }
@@ -170,16 +170,18 @@ fn Input.head(edit self) -> (Name, Int, Int) fails FormatError {
   (name, ticks_per_step, start_tick)
 }
 
-spec fn are_next(rest: [u8], events: [Event], start_tick: Int) -> Bool {
+spec fn are_next(rest: [u8], events: [Event], start_tick: Int, ticks_per_step: Int) -> Bool {
   rest.starts_with(events.flat_map(event_bytes) + "end ")
     and are_ascending(events)
+    and are_on_grid(events, ticks_per_step)
     and every event in events { event.tick >= start_tick >= 0 }
 }
 
 // Reads events up to the end line.
-fn Input.events(edit self, start_tick: Int) -> List<Event> fails FormatError {
+fn Input.events(edit self, start_tick: Int, ticks_per_step: Int) -> List<Event> fails FormatError {
+  require ticks_per_step >= 1
   claim every written: List<Event> {
-    if are_next(old @rest, written, start_tick) {
+    if are_next(old @rest, written, start_tick, ticks_per_step) {
       succeeds and result == written and old @rest == written.flat_map(event_bytes) + @rest
     }
   }
@@ -188,11 +190,13 @@ fn Input.events(edit self, start_tick: Int) -> List<Event> fails FormatError {
     are_ascending(result) and every event in result { event.tick >= start_tick }
   }
 
+  claim if succeeds { are_on_grid(result, ticks_per_step) }
+
   var events = List<Event>()
   while not @rest.starts_with("end ") {
     decreases @rest.size
     invariant every written: List<Event> {
-      if are_next(old @rest, written, start_tick) {
+      if are_next(old @rest, written, start_tick, ticks_per_step) {
         events.size <= written.size
           and events == written[..events.size]
           and old @rest == events.flat_map(event_bytes) + @rest
@@ -200,24 +204,25 @@ fn Input.events(edit self, start_tick: Int) -> List<Event> fails FormatError {
     }
 
     prove every written: List<Event> {
-      if are_next(old @rest, written, start_tick) {
+      if are_next(old @rest, written, start_tick, ticks_per_step) {
         events.size < written.size and @rest.starts_with(event_bytes(written[events.size]))
       }
     } by {
-      if are_next(old @rest, written, start_tick) {
+      if are_next(old @rest, written, start_tick, ticks_per_step) {
         what_follows(written, events.size, old @rest, @rest)
       }
     }
 
     event = @event()
     if event.tick < (events.last()?.tick else start_tick) { @reject(:out_of_order) }
+    if event.kind == :loop_start and event.tick % ticks_per_step != 0 { @reject(:between_steps) }
     events.push(event)
   }
 
   prove every written: List<Event> {
-    if are_next(old @rest, written, start_tick) { events.size == written.size }
+    if are_next(old @rest, written, start_tick, ticks_per_step) { events.size == written.size }
   } by {
-    if are_next(old @rest, written, start_tick) {
+    if are_next(old @rest, written, start_tick, ticks_per_step) {
       what_follows(written, events.size, old @rest, @rest)
     }
   }
