@@ -2,13 +2,14 @@
 // the 11th "hit 480 kick" and the 16th "end 768".
 
 import grants { fake_folder }
-import polymeter { FormatError, FormatProblem, Song, SongError, read_section, read_song }
+import polymeter { FormatError, FormatProblem, Pattern, Song, SongError, read_section, read_song }
 import system { FakeDisk }
-import ./helpers { empty_song, kick }
+import ./helpers { clip_of, clips_of, empty_song, kick }
 
 with Fs, Disk, FileInfo, FileControl = FakeDisk.new()
 
 const second = "section-002.drums"
+const byte_order_mark = "\u{feff}"
 
 fn write_kicks() -> Song {
   var song = empty_song()
@@ -44,4 +45,68 @@ test "a hit may fall between two steps" {
   edit_second("hit 480", "hit 485")
   events = read_song(fake_folder().readable)[1].events
   expect events.size == 8 and events[3].tick == 485
+}
+
+test "empty lines and a byte order mark leave the song as it was" {
+  song = write_kicks()
+  text = fake_folder().readable.read_text(second)
+  edited: Text = each(
+    text + "\n\n",
+    "\n" + text,
+    byte_order_mark + text,
+    byte_order_mark + text.replace("\n", "\r\n\r\n"),
+  )
+
+  fake_folder().save(second, edited)
+  expect read_song(fake_folder().readable) == clips_of(song)
+  expect read_section(fake_folder().readable, 1) == clip_of(song.sections[1])
+}
+
+test "clearing a hit's line deletes the hit" {
+  _ = write_kicks()
+  edit_second("hit 480 kick", "")
+  expect read_song(fake_folder().readable).map(clip => clip.events.size) == [8, 7, 8]
+}
+
+test "a refusal's line number counts empty lines" {
+  _ = write_kicks()
+  edit_second("loop 480", "loop 479")
+  edit_second("start 384\n", "start 384\n\n")
+  expect_damaged(11, :between_steps)
+}
+
+test "an edit that isn't just an empty line is still refused" {
+  _ = write_kicks()
+  (part, replacement, line_number, problem) = each(
+    ("end 768\n", "end 768", 16, FormatProblem.cut_short),
+    ("end 768\n", "end 768\n\nhit 480 kick\n", 18, FormatProblem.unexpected_line),
+    ("hit 480 kick", " ", 11, FormatProblem.unexpected_line),
+  )
+
+  edit_second(part, replacement)
+  expect_damaged(line_number, problem)
+}
+
+test "a file of nothing but a byte order mark and empty lines is refused" {
+  _ = write_kicks()
+  count = each(0..3)
+  fake_folder().save(second, byte_order_mark + each("\n", "\r\n").repeat(count))
+  expect_damaged(count + 1, :cut_short)
+}
+
+test "a name may be a space, or begin with a byte order mark" {
+  names: List<Text> = [" ", byte_order_mark + "kick"]
+  var song = empty_song()
+  song.add(each(names), names.map(name => Pattern.parse(name, "x...")), :bars(1))
+  song.write(fake_folder())
+  clips = read_song(fake_folder().readable)
+  expect clips == clips_of(song) and clips[0].events.size == 16
+  expect clips[0].events[..2].map(event => event.pattern) == names
+}
+
+test "writing the song again replaces hand edits" {
+  song = write_kicks()
+  edit_second("hit 480 kick", "")
+  song.write(fake_folder())
+  expect read_song(fake_folder().readable) == clips_of(song)
 }
