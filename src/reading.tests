@@ -110,5 +110,64 @@ test "a damaged line is reported by its number" {
   expect problem_with(sample + "hit 200 kick\n") == (9, :unexpected_line)
 }
 
+type LineIndex = Int where 0 <= it <= 11
+type Slip = deleted(LineIndex) | doubled(LineIndex) | mistyped(LineIndex) | cut_at(LineIndex)
+
+// The empty lines before one line. Each is true if it ends in CR LF.
+type Gap = List<Bool> where it.size <= 2
+
+// A file's lines after a slip, with their line breaks. The last is whatever follows the last break.
+fn lines_after(file: Str, slip: Slip?) -> List<Text> {
+  var lines = file.split('\n').map(line => line + "\n")
+  lines[lines.size - 1] = ""
+  count = lines.size - 1
+  match slip else return lines {
+    :deleted(at) => _ = lines.remove(at % count)
+    :doubled(at) => lines.insert(at % count, copy lines[at % count])
+    :mistyped(at) => lines[at % count] = lines[at % count].replace(" ", " -")
+    :cut_at(at) => {
+      lines.truncate(at % count + 1)
+      _ = lines[at % count].pop()
+    }
+  }
+
+  lines
+}
+
+test "empty lines and a byte order mark never change what a file reads as, or why it's refused" (
+  slip: Slip?,
+  gaps: [Gap; 13],
+  has_mark: Bool,
+) {
+  lines = lines_after(each(sample, placed_sample).replace("\n", each("\n", "\r\n")), slip)
+  var padded: Text = if has_mark { "\u{feff}" } else { "" }
+  for at, line in lines {
+    for has_cr in gaps[at] {
+      padded.add(if has_cr { "\r\n" } else { "\n" })
+    }
+
+    padded.add(line)
+  }
+
+  plain = lines.join("")
+  if problem_with(plain) is some((number, problem)) {
+    expect problem_with(padded) == (number + gaps[..number].sum(gap => gap.size), problem)
+  } else {
+    expect parse(padded) == parse(plain)
+  }
+}
+
+test "only one byte order mark is ignored, and only at the very start" {
+  expect problem_with("\u{feff}\u{feff}" + sample) == (1, :unexpected_line)
+  expect problem_with("\n\u{feff}" + sample) == (2, :unexpected_line)
+  expect problem_after("hit 96", "\u{feff}hit 96") == (6, :unexpected_line)
+  expect problem_with(sample + "\u{feff}") == (9, :unexpected_line)
+}
+
+test "a line is only empty if it's nothing but its line break" {
+  expect problem_after("hit 96 kick", each(" ", "\t", "\r\r", " \r")) == (6, :unexpected_line)
+  expect problem_with(sample + each(" \n", "\r", "\r\r\n")) == (9, :unexpected_line)
+}
+
 expect "{FormatError { line_number: 3, problem: :bad_number }}"
   == "line 3: a number is malformed or out of range"
