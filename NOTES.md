@@ -17,6 +17,7 @@ Should swing and a lay-back together be allowed to carry a hit to the next step?
 11. Laying a drum back never adds or drops a hit, never moves another drum's hit or any loop boundary, and never changes where a section starts or ends.
 12. A song in which every amount is 0 gives the same bytes as it did before drums could be laid back.
 13. Every loop boundary that's read from a file, edited or not, is on a step.
+14. Empty lines and a byte order mark never change what a file reads as.
 
 ## Other rules
 - Patterns follow the song's clock, so one that enters late comes in partway through its loop. A section that plays until it realigns can therefore be very short: after 26 bars, 7 over 4 over 5 lasts 4 steps, and not 140. One cycle always lasts 140.
@@ -39,4 +40,5 @@ Should swing and a lay-back together be allowed to carry a hit to the next step?
 - `read_song` refuses a song that doesn't start at tick 0, or whose files differ in their ticks per step. It counts a link past the song's end as a leftover, and fails if the folder itself is missing.
 - The first file says which song the folder holds. So if that's the odd one out, the refusal names the second.
 - Songs that differ in their grid, or in any name, pattern, fill, lay-back or length, are different songs, even if they sound the same. A length counts by its steps, and not by how it was asked for.
-- The reader accepts CR LF. It refuses a file that's cut short, that goes on after its end line, that doesn't end after it starts, that starts or ends between two steps, or whose ticks go backward or leave the section, and says on which line. A loop boundary that's both too early and between two steps is called out of order.
+- The reader accepts CR LF. It refuses a file that's cut short, that has anything but empty lines after its end line, that doesn't end after it starts, that starts or ends between two steps, or whose ticks go backward or leave the section, and says on which line. A loop boundary that's both too early and between two steps is called out of order.
+- A line is only empty if it's nothing but LF or CR LF. A second byte order mark, or one after an empty line, has the file refused, and one in a name is part of that name. A file with nothing but a mark and empty lines is cut short.

@@ -62,7 +62,7 @@ A lay-back moves a drum's hits on every step, on top of any swing, and leaves it
 Writing takes time for every step, even a silent one, and more if there are many patterns or fills. But if the section has no patterns, only its fills' steps take time. It holds one step in memory at a time. `events()` and `read_section` hold a whole section, and `read_song` a whole song.
 
 ## When a write goes wrong
-Each file is replaced all at once, but a song isn't. A write that fails or is killed, or two at once, can leave files from two songs, and a read during a write can meet both. `read_song` then fails with a `SongError`. Its `file` is the first that's missing, is damaged or doesn't belong with those before it, and its `problem` says which. Writing the song again mends the folder. A file that's there but can't be read fails with an `io.Error` that names it.
+Each file is replaced all at once, but a song isn't. A write that fails or is killed, or two at once, can leave files from two songs, and a read during a write can meet both. `read_song` then fails with a `SongError`. Its `file` is the first that's missing, is damaged or doesn't belong with those before it, and its `problem` says which. Writing the song again mends the folder, but replaces any hand edits. A file that's there but can't be read fails with an `io.Error` that names it.
 
 A folder with no section files reads as a song with no sections. That includes a new folder whose first write hasn't saved a section.
 
@@ -90,7 +90,11 @@ A file that begins `polymeter 1` lacks the next three lines. `read_section` stil
 ## Editing a file by hand
 You can delete or move a file's hits by hand. It's still read, alone or in its song, if its ticks make sense. A hit may fall on any tick of its section, but a file with a loop boundary between two steps is refused as damaged, with `:between_steps` and that line's number.
 
+One byte order mark at the very start of a file is ignored, and so are empty lines anywhere, whether they end in LF or CR LF. A line with a space on it isn't empty. A refusal's line number counts empty lines, as your editor does. The end line still needs its line break, since a file without one may have been cut short.
+
 Some slips can't be told from a real song, and are read with no warning. Among them are a boundary that's moved by whole steps, a doubled hit, a last section that's made longer, and two lines that are joined into one long name.
+
+**A write replaces hand edits,** with no warning. So to keep your edits to a damaged file, mend the line that its refusal gives, and don't write the song again.
 
 ## What's proved
 These hold for every song whose ticks fit in an Int.
@@ -129,7 +133,8 @@ The proofs about files stop at the calls to the grant. They don't cover what the
 - That `write` and `read_song` work together on a disk: after a write that succeeds, the song reads back, and after failed or overlapping ones, it's all of one song or is refused.
 - That songs which differ, even just in their fills or lay-backs, have different ids, which also rests on SHA-256.
 - That the same song gives the same bytes, and that one with nothing laid back has the bytes that earlier versions wrote.
-- That the files' names and format are the ones above, that a file which is cut short or goes on after its end line is refused, and that `read_song` refuses a `polymeter 1` file.
+- That the files' names and format are the ones above, that a file which is cut short or has anything but empty lines after its end line is refused, and that `read_song` refuses a `polymeter 1` file.
+- That empty lines and a byte order mark never change what a file reads as, or why it's refused.
 - Which error each mistake gets, and which file, pattern or fill a refusal names.
 - That a long silence around a fill is written at once if the section has no patterns, and that a lay-back is checked at once, however long its section is.
 - That a size limit stops a write, however long the section is. It limits bytes and not time, so nearly silent patterns of thousands of steps can take minutes to reach 100 MB.

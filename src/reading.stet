@@ -2,7 +2,7 @@
 // bytes for a value come next, it returns that value and moves past them.
 
 import ./event { Event, EventKind, are_ascending, are_on_grid }
-import ./name { Name }
+import ./name { Name, is_name }
 import ./ordering { ordered_before }
 import ./identity { Place, SongId }
 import ./section { Section, events_before }
@@ -64,6 +64,8 @@ pub spec fn Clip.is_on_grid(self) -> Bool {
     and are_on_grid(@events, @ticks_per_step)
 }
 
+const byte_order_mark = "\u{feff}"
+
 // The part of a file that hasn't been read, and the number of the last line that has.
 type Input { rest: [u8], line_number: Int = 0 }
 
@@ -79,7 +81,7 @@ pub fn parse(bytes: [u8]) -> SectionFile fails FormatError {
   // Even a file that someone has edited can't give ticks that make no sense.
   claim if succeeds { result.clip.is_in_order() and result.clip.is_on_grid() }
 
-  var input = Input { rest: bytes }
+  var input = Input { rest: bytes.strip_prefix(byte_order_mark) else bytes }
   place = input.place()
   SectionFile { place, clip: input.clip() }
 }
@@ -143,6 +145,7 @@ fn Input.clip(edit self) -> Clip fails FormatError {
   end_tick = @number_of("end", least: 0)
   if end_tick <= (events.last()?.tick else start_tick) { @reject(:out_of_order) }
   if end_tick % ticks_per_step != 0 { @reject(:between_steps) }
+  @skip_empty_lines()
   if not @rest.is_empty() {
     @line_number += 1
     @reject(:unexpected_line)
@@ -193,7 +196,7 @@ fn Input.events(edit self, start_tick: Int, ticks_per_step: Int) -> List<Event> 
   claim if succeeds { are_on_grid(result, ticks_per_step) }
 
   var events = List<Event>()
-  while not @rest.starts_with("end ") {
+  loop {
     decreases @rest.size
     invariant every written: List<Event> {
       if are_next(old @rest, written, start_tick, ticks_per_step) {
@@ -205,7 +208,7 @@ fn Input.events(edit self, start_tick: Int, ticks_per_step: Int) -> List<Event> 
 
     prove every written: List<Event> {
       if are_next(old @rest, written, start_tick, ticks_per_step) {
-        events.size < written.size and @rest.starts_with(event_bytes(written[events.size]))
+        is_line_after(@rest, written, events.size)
       }
     } by {
       if are_next(old @rest, written, start_tick, ticks_per_step) {
@@ -213,21 +216,14 @@ fn Input.events(edit self, start_tick: Int, ticks_per_step: Int) -> List<Event> 
       }
     }
 
+    @skip_empty_lines()
+    if @rest.starts_with("end ") { return events }
+
     event = @event()
     if event.tick < (events.last()?.tick else start_tick) { @reject(:out_of_order) }
     if event.kind == :loop_start and event.tick % ticks_per_step != 0 { @reject(:between_steps) }
     events.push(event)
   }
-
-  prove every written: List<Event> {
-    if are_next(old @rest, written, start_tick, ticks_per_step) { events.size == written.size }
-  } by {
-    if are_next(old @rest, written, start_tick, ticks_per_step) {
-      what_follows(written, events.size, old @rest, @rest)
-    }
-  }
-
-  events
 }
 
 fn Input.event(edit self) -> Event fails FormatError {
@@ -247,7 +243,7 @@ fn Input.event(edit self) -> Event fails FormatError {
 }
 
 fn Input.number_of(edit self, keyword: Str, least: Int) -> Int fails FormatError {
-  require not keyword.has('\n')
+  require is_name(keyword)
   claim every number: Int {
     if number >= least and (old @rest).starts_with(line_bytes(keyword, signed_decimal(number))) {
       succeeds
@@ -261,7 +257,7 @@ fn Input.number_of(edit self, keyword: Str, least: Int) -> Int fails FormatError
 }
 
 fn Input.name_of(edit self, keyword: Str) -> Name fails FormatError {
-  require not keyword.has('\n')
+  require is_name(keyword)
   claim every name: Name {
     if (old @rest).starts_with(line_bytes(keyword, name)) {
       succeeds and result == name and old @rest == line_bytes(keyword, name) + @rest
@@ -274,7 +270,7 @@ fn Input.name_of(edit self, keyword: Str) -> Name fails FormatError {
 
 // Reads a line that has to begin with this keyword, and returns what follows the space.
 fn Input.value_of(edit self, keyword: Str) -> [u8] fails FormatError {
-  require not keyword.has('\n')
+  require is_name(keyword)
   claim every value: List<u8> {
     if not value.has('\n')
         and not value.has('\r')
@@ -283,6 +279,7 @@ fn Input.value_of(edit self, keyword: Str) -> [u8] fails FormatError {
     }
   }
 
+  @skip_empty_lines()
   @line_number += 1
   (line, rest) = @rest.cut('\n')
 
@@ -290,6 +287,19 @@ fn Input.value_of(edit self, keyword: Str) -> [u8] fails FormatError {
   @rest = rest else @reject(:cut_short)
   value = line.strip_prefix(keyword)?.strip_prefix(" ") else @reject(:unexpected_line)
   value.strip_suffix("\r") else value
+}
+
+// An editor can leave empty lines anywhere. They mean nothing, but count toward line numbers.
+fn Input.skip_empty_lines(edit self) {
+  claim @rest.size <= old @rest.size
+  claim if (old @rest).first() is not some('\n' | '\r') { @rest == old @rest }
+
+  while (@rest.strip_prefix("\n") else @rest.strip_prefix("\r\n")) is some(rest) {
+    decreases @rest.size
+
+    @rest = rest
+    @line_number += 1
+  }
 }
 
 fn Input.to_event(self, kind: EventKind, value: [u8]) -> Event fails FormatError {
@@ -322,13 +332,18 @@ fn Input.reject(self, problem: FormatProblem) -> never fails FormatError {
   fail FormatError { line_number: @line_number, problem }
 }
 
-// After some of the events' lines comes the next one's, or else the end line.
+// After some of the events' lines comes the next one's, or else the end line, and no empty one.
+spec fn is_line_after(rest: [u8], events: [Event], done: Int) -> Bool {
+  rest.first() is not some('\n' | '\r')
+    and rest.starts_with("end ") == (done == events.size)
+    and if 0 <= done < events.size { rest.starts_with(event_bytes(events[done])) }
+}
+
 proof fn what_follows(events: [Event], done: Int, whole: [u8], rest: [u8]) {
   require 0 <= done <= events.size
   require whole.starts_with(events.flat_map(event_bytes) + "end ")
   require whole == events[..done].flat_map(event_bytes) + rest
-  claim rest.starts_with("end ") == (done == events.size)
-  claim if done < events.size { rest.starts_with(event_bytes(events[done])) }
+  claim is_line_after(rest, events, done)
 
   prove events == events[..done] + events[done..]
 }
