@@ -26,7 +26,7 @@ pub fn skip_silence(section: Section, step: Int) -> Int {
   require section.start_step <= step <= section.end_step
   claim step <= result <= section.end_step
   claim events_before(section, result) == events_before(section, step)
-  claim if section.patterns.is_empty() { result == section.end_step or is_filled(section, result) }
+  claim result == section.end_step or step_events(section, result).size > 0
 
   if not section.patterns.is_empty() { return step }
 
