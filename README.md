@@ -59,7 +59,7 @@ On the steps that it covers, its rests included, a fill takes the place of the s
 
 A lay-back moves a drum's hits on every step, on top of any swing, and leaves its loop boundaries alone. A fill has its own amount. `song.add` refuses an amount that's negative, or a whole step or more, with `:bad_lay_back(name)`. A hit also has to come before the next step, so it refuses with `:reaches_next_step(name)` if a drum is played on an off-beat step, and its amount and the swing add up to a step or more. With 24 ticks to the step and swing 8, any drum can be laid back by 15, and one that's only played on the beat by 23.
 
-Writing takes time for every step, even a silent one, and more if there are many patterns or fills. But if the section has no patterns, only its fills' steps take time. It holds one step in memory at a time. `events()` and `read_section` hold a whole section, and `read_song` a whole song.
+Writing and `events()` take time for each step that has events, and more if there are many patterns or fills. They skip a silence after its first 8 steps, however long it is. Writing holds one step in memory at a time, and a list of each pattern's and fill's hits. `events()` and `read_section` hold a whole section, and `read_song` a whole song.
 
 ## When a write goes wrong
 Each file is replaced all at once, but a song isn't. A write that fails or is killed, or two at once, can leave files from two songs, and a read during a write can meet both. `read_song` then fails with a `SongError`. Its `file` is the first that's missing, is damaged or doesn't belong with those before it, and its `problem` says which. Writing the song again mends the folder, but replaces any hand edits. A file that's there but can't be read fails with an `io.Error` that names it.
@@ -106,6 +106,7 @@ Playing:
 - Changing a section's lay-backs adds and drops no hit, and moves no loop boundary and no other drum's hit. A new pattern isn't laid back.
 - A section's events are in ascending tick order. Among those that share a tick, the boundaries come first, then the patterns' hits, and then the fills' hits, each in the order given.
 - `events()` is what `events_at` gives for each step in turn.
+- The walk that `events()` and `write` use tries at most 9 steps to reach the next one with events.
 
 Building a song:
 - Each section starts where the last one ended, and lasts the bars or cycles that were asked for, or until its patterns first realign. One that finishes its bar ends on a bar line, less than a bar later than it would have. Fills and lay-backs never change where it starts or ends.
@@ -136,8 +137,8 @@ The proofs about files stop at the calls to the grant. They don't cover what the
 - That the files' names and format are the ones above, that a file which is cut short or has anything but empty lines after its end line is refused, and that `read_song` refuses a `polymeter 1` file.
 - That empty lines and a byte order mark never change what a file reads as, or why it's refused.
 - Which error each mistake gets, and which file, pattern or fill a refusal names.
-- That a long silence around a fill is written at once if the section has no patterns, and that a lay-back is checked at once, however long its section is.
-- That a size limit stops a write, however long the section is. It limits bytes and not time, so nearly silent patterns of thousands of steps can take minutes to reach 100 MB.
+- That skipping a silence is quick, however long it is, and that a lay-back is checked at once, however long its section is.
+- That a size limit stops a write, however long or silent the section is.
 
 The tests also compare whole songs with a drum machine that counts ticks one by one.
 

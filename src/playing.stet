@@ -7,50 +7,14 @@ part of section
 pub fn Section.events(self) -> List<Event> {
   claim result == events_before(self, @end_step)
 
-  var events = List<Event>()
-  var step = skip_silence(self, @start_step)
-  while step < @end_step {
-    decreases @end_step - step
+  var events = List<Event>(), walk = Walk(self)
+  while walk.next() is some(played) {
+    decreases @end_step - walk.step
 
-    events.append(@events_at(step))
-    step = skip_silence(self, step + 1)
+    events.append(played)
   }
 
   events
-}
-
-// The first step from `step` on that a walk through the section has to visit, or else its end.
-// Without patterns, only the steps that a fill covers are walked: the others have no events, so no
-// limit on a file's size would end that walk, however long it took.
-pub fn skip_silence(section: Section, step: Int) -> Int {
-  require section.start_step <= step <= section.end_step
-  claim step <= result <= section.end_step
-  claim events_before(section, result) == events_before(section, step)
-  claim result == section.end_step or step_events(section, result).size > 0
-
-  if not section.patterns.is_empty() { return step }
-
-  var next = section.end_step
-  for each in section.fills {
-    first = each.first_step(section.start_step, section.end_step)
-    if step - first < each.size() { next = min(next, max(first, step)) }
-  }
-
-  proof gap_is_silent(section, step, next)
-  next
-}
-
-proof fn gap_is_silent(section: Section, start: Int, end: Int) {
-  require section.patterns.is_empty(), section.start_step <= start <= end
-  require every step in start..end { not is_filled(section, step) }
-  decreases end
-  claim events_before(section, end) == events_before(section, start)
-
-  if end > start { gap_is_silent(section, start, end - 1) }
-}
-
-spec fn is_filled(section: Section, step: Int) -> Bool {
-  any fill in section.fills { covers(fill, section.start_step, section.end_step, step) }
 }
 
 // The events of one step of the song, for a sequencer that plays as it goes, in ascending tick

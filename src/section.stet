@@ -1,6 +1,6 @@
 // A stretch of the song in which some patterns play against each other.
 
-part laying_back, playing
+part laying_back, playing, walking
 
 import ./event { Event, EventKind, are_ascending }
 import ./fill { Fill, covers, do_fit, is_covered, strikes }
@@ -10,6 +10,7 @@ import ./name { Name, is_name }
 import ./ordering { given_once_in_their_step }
 import ./pattern { Pattern, are_aligned, cycle_steps, is_cycle }
 import ./sorting { in_tick_order, sort_by_tick }
+import ./track { Track }
 
 // How long a section lasts. `until_realigned` ends it at the next step on which all of its patterns
 // begin a loop together. A cycle is as long as they take from one such step to the next, but

@@ -15,7 +15,7 @@
 
 import ./event { Event }
 import ./identity { Place }
-import ./section { Section, events_before, skip_silence }
+import ./section { Section, Walk, events_before }
 
 // With no place, it's the file that version 1 wrote.
 pub spec fn file_bytes(place: Place?, section: Section) -> [u8] {
@@ -67,18 +67,16 @@ pub fn write<E>(place: Place, section: Section, add: fn([u8]) fails E) -> ProofO
   var sent: ProofOnly<List<u8>> = proof_only([])
   send(place_lines(place), edit sent, add)
   send(head_lines(section), edit sent, add)
-  var step = skip_silence(section, section.start_step)
-  while step < section.end_step {
-    decreases section.end_step - step
-    invariant section.start_step <= step <= section.end_step
+  var walk = Walk(section)
+  while walk.next() is some(events) {
+    decreases section.end_step - walk.step
+    invariant walk.section == section
     invariant sent
       == place_bytes(place)
         + head_bytes(section)
-        + events_before(section, step).flat_map(event_bytes)
+        + events_before(section, walk.step).flat_map(event_bytes)
 
-    events = section.events_at(step)
-    if not events.is_empty() { send(event_lines(events), edit sent, add) }
-    step = skip_silence(section, step + 1)
+    send(event_lines(events), edit sent, add)
   }
 
   send("end {section.end_tick()}\n", edit sent, add)
