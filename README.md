@@ -61,6 +61,32 @@ A lay-back moves a drum's hits on every step, on top of any swing, and leaves it
 
 Writing and `events()` take time for each step that has events, and more if there are many patterns or fills. They skip a silence after its first 8 steps, however long it is. Writing holds one step in memory at a time, and a list of each pattern's and fill's hits. `events()` and `read_section` hold a whole section, and `read_song` a whole song.
 
+## Saving while you play
+A plain `song.write` holds up your program's other tasks, and a deadline doesn't cut it short. Inside `cores.without_blocking`, they run during each call on a file, and a deadline stops the save promptly. The package needs no more permission for that.
+
+```stet
+import cores
+import drums/polymeter { Song }
+import file_changes
+import grants
+import tasks
+
+// `folder` is the grant for `path`. The deadline can be `forever`.
+fn save(song: Song, path: Path, folder: grants.Writable, deadline: Duration) {
+  tasks.limit_waits(deadline, () => cores.without_blocking(() => {
+    song.write(folder)
+    _ = file_changes.remove_temps(path)  // This clears up after any earlier save that was stopped.
+  }))
+}
+```
+
+Call it from one task while another plays. Start those tasks outside `without_blocking`, or their calls on files will block again. The work between two calls on a file still isn't interrupted. That's a few milliseconds for an ordinary song, but can reach 200 ms with 300 nearly silent patterns, or with patterns of 50 million steps.
+
+A save that a deadline or a cancel stops fails with `cores.Interrupted`, and leaves behind what a killed write does:
+- Each section's file is whole, and is either the old one or the new one. The folder reads as the old song if no file had been replaced, and as the new one if the write had done all its work. In between, `read_song` refuses it until you save again.
+- The section that was being written can be left as a hidden file, which `read_song` ignores, and the next `save` that succeeds removes.
+- If the failure's `may_have_changed` is true, the last call on a file may still take effect afterward. On a disk that has stalled, that can be after a later save, and `read_song` may then refuse the folder.
+
 ## When a write goes wrong
 Each file is replaced all at once, but a song isn't. A write that fails or is killed, or two at once, can leave files from two songs, and a read during a write can meet both. `read_song` then fails with a `SongError`. Its `file` is the first that's missing, is damaged or doesn't belong with those before it, and its `problem` says which. Writing the song again mends the folder, but replaces any hand edits. A file that's there but can't be read fails with an `io.Error` that names it.
 
@@ -137,6 +163,7 @@ The proofs about files stop at the calls to the grant. They don't cover what the
 - That the files' names and format are the ones above, that a file which is cut short or has anything but empty lines after its end line is refused, and that `read_song` refuses a `polymeter 1` file.
 - That empty lines and a byte order mark never change what a file reads as, or why it's refused.
 - Which error each mistake gets, and which file, pattern or fill a refusal names.
+- That the `save` above lets another task keep waking, that a deadline stops it promptly, and what it then leaves behind. The test on a real disk saves a drift of 5 million steps.
 - That skipping a silence is quick, however long it is, and that a lay-back is checked at once, however long its section is.
 - That a size limit stops a write, however long or silent the section is.
 

@@ -1,6 +1,7 @@
 // Whatever writes fail or overlap, reading a whole song gives all of one that was written, or
 // refuses. The songs here are nearly alike, since their mixes are the hardest to notice.
 
+import cores
 import grants { fake_folder }
 import polymeter { Grid, Pattern, Song, file_name, read_song }
 import sim
@@ -95,6 +96,19 @@ test "a write that's killed leaves one song, or one that's refused" {
   }))
 
   expect_one_of(songs)
+}
+
+test "a save that a deadline stops leaves one song, or one that's refused until it's saved again" {
+  songs = [song_of(:longer), song_of(:other_steps)]
+  songs[0].write(fake_folder())
+  deadline = 5ms * each(0..=8)
+  simulate(() => tasks.limit_waits(deadline, () => {
+    cores.without_blocking(() => songs[1].write(fake_folder())) catch _ {}
+  }))
+
+  expect_one_of(songs)
+  cores.without_blocking(() => songs[1].write(fake_folder()))
+  expect read_song(fake_folder().readable) == clips_of(songs[1])
 }
 
 test "readers get one song or a refusal, while two others are written at once and afterward" {
