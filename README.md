@@ -114,7 +114,16 @@ A file is UTF-8, and every line ends with a line break. `song` is the same in al
 A file that begins `polymeter 1` lacks the next three lines. `read_section` still reads it, but `read_song` can't tell whose it is, and says to write the song again.
 
 ## Editing a file by hand
-You can delete or move a file's hits by hand. It's still read, alone or in its song, if its ticks make sense. A hit may fall on any tick of its section, but a file with a loop boundary between two steps is refused as damaged, with `:between_steps` and that line's number.
+You can delete or move a file's hits by hand, and it's still read, alone or in its song. But its ticks have to ascend, so a moved hit's line may have to move too. To play this snare 5 ticks later, put its line below the kick's:
+
+    As written        Refused           Read
+    loop 96 kick      loop 96 kick      loop 96 kick
+    hit 96 snare      hit 101 snare     hit 96 kick
+    hit 96 kick       hit 96 kick       hit 101 snare
+
+The refusal gives the first line whose tick goes backward. Here that's the kick's hit, and not the line that you changed.
+
+A hit may fall on any tick of its section, but a file with a loop boundary between two steps is refused as damaged, with `:between_steps` and that line's number.
 
 One byte order mark at the very start of a file is ignored, and so are empty lines anywhere, whether they end in LF or CR LF. A line with a space on it isn't empty. A refusal's line number counts empty lines, as your editor does. The end line still needs its line break, since a file without one may have been cut short.
 

@@ -1,5 +1,4 @@
-// Edits the second file of a song by hand. It has 16 lines, of which the 10th is "loop 480 kick",
-// the 11th "hit 480 kick" and the 16th "end 768".
+// Edits a song's files by hand.
 
 import grants { fake_folder }
 import polymeter { FormatError, FormatProblem, Pattern, Song, SongError, read_section, read_song }
@@ -11,6 +10,8 @@ with Fs, Disk, FileInfo, FileControl = FakeDisk.new()
 const second = "section-002.drums"
 const byte_order_mark = "\u{feff}"
 
+// The second file has 16 lines, of which the 10th is "loop 480 kick", the 11th "hit 480 kick" and
+// the 16th "end 768".
 fn write_kicks() -> Song {
   var song = empty_song()
   for _ in 0..3 { song.add("part", [kick()], :bars(1)) }
@@ -45,6 +46,26 @@ test "a hit may fall between two steps" {
   edit_second("hit 480", "hit 485")
   events = read_song(fake_folder().readable)[1].events
   expect events.size == 8 and events[3].tick == 485
+}
+
+test "a hit that's moved past another needs its line moved too, as README.md shows" {
+  var song = empty_song()
+  song.add("part", [Pattern.parse("snare", "....x..."), kick()], :bars(1))
+  song.write(fake_folder())
+  first = "section-001.drums"
+  text = fake_folder().readable.read_text(first)
+  lines = "hit 96 snare\nhit 96 kick\n"
+
+  fake_folder().save(first, text.replace(lines, "hit 101 snare\nhit 96 kick\n"))
+  expect read_song(fake_folder().readable) fails SongError {
+    file: "section-001.drums",
+    problem: :damaged(FormatError { line_number: 13, problem: :out_of_order }),
+  }
+
+  fake_folder().save(first, text.replace(lines, "hit 96 kick\nhit 101 snare\n"))
+  events = read_song(fake_folder().readable)[0].events
+  snares = events.filter(event => event.kind == :hit and event.pattern == "snare")
+  expect snares.map(event => event.tick) == [101, 288]
 }
 
 test "empty lines and a byte order mark leave the song as it was" {
