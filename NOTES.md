@@ -1,11 +1,8 @@
 # Notes
 
-## Open question
-Should swing and a lay-back together be allowed to carry a hit to the next step? The ticket allows any amount under a step, on top of swing. But with 24 ticks to the step and swing 8, an off-beat hit that's laid back by 16 or more is swung onto or past the next step, against rule 2. On a section's last step it would also leave its section, and its file wouldn't read back, against rule 6. So for now a section is refused if it would play such a hit, and only then. To allow it inside a section, rule 2 would have to give way, and you'd have to say which step's live events hold that hit.
-
 ## Rules that must always hold
 1. A pattern's loops begin exactly on the multiples of its length in ticks, however long the song is.
-2. Swing delays only the off-beat steps of a bar, never its first, and never as far as the next step.
+2. Swing delays only the off-beat steps of a bar, never its first, and never as far as the next step. Swing and a lay-back together never carry a played hit to the next step either: a section that would play one is refused.
 3. I hear once each hit of my fills, and each hit of my patterns that no fill of the same name covers, and nothing else.
 4. A section starts where the last one ended, and lasts the bars or the whole cycles that I asked for, or until its patterns first realign. One that finishes its bar ends on a bar line, less than a bar later than it would have.
 5. The events in a file are in ascending tick order.
@@ -18,6 +15,7 @@ Should swing and a lay-back together be allowed to carry a hit to the next step?
 12. A song in which every amount is 0 gives the same bytes as it did before drums could be laid back.
 13. Every loop boundary that's read from a file, edited or not, is on a step.
 14. Empty lines and a byte order mark never change what a file reads as.
+15. Every song has the same events and the same bytes as it did before silences were skipped, and reads back exactly.
 
 ## Other rules
 - Patterns follow the song's clock, so one that enters late comes in partway through its loop. A section that plays until it realigns can therefore be very short: after 26 bars, 7 over 4 over 5 lasts 4 steps, and not 140. One cycle always lasts 140.
