@@ -37,10 +37,6 @@ pub fn Track.of_hits(pattern: Pattern, origin: Int, from: Int, to: Int) -> Track
     if pattern.hits_at(from - origin + offset) { offsets.push(offset) }
   }
 
-  prove every step in from..to {
-    (step - origin) % loop_size == (from - origin + (step - from) % loop_size) % loop_size
-  }
-
   Track { from, to, loop_size, offsets }
 }
 
@@ -51,7 +47,8 @@ pub spec fn Track.has(self, step: Int) -> Bool {
 // The track's first step from `step` on, if that's before `end`, or else `end`.
 pub fn Track.next(self, step: Int, end: Int) -> Int {
   require step <= end
-  claim step <= result <= end and (result == end or @has(result))
+  claim step <= result <= end
+  claim result == end or @has(result)
   claim every each in step..result { not @has(each) }
 
   (first, last) = (max(step, @from), min(end, @to))
@@ -59,6 +56,11 @@ pub fn Track.next(self, step: Int, end: Int) -> Int {
 
   place = (first - @from) % @loop_size
   at = @offsets.partition_point(offset => offset < place)
-  wait = if at < @offsets.size { @offsets[at] - place } else { @loop_size - place + @offsets[0] }
+  wait: Size = if at < @offsets.size {
+    @offsets[at] - place
+  } else {
+    @loop_size - place + @offsets[0]
+  }
+
   if wait < last - first { first + wait } else { end }
 }

@@ -8,7 +8,7 @@ const silent_steps_before_skip = 8
 
 // `step` is the first that hasn't been played. The tracks are made when they're first needed.
 pub type Walk { pub readonly section: read Section, pub readonly step: Int, tracks: List<Track>? }
-  claim @section.start_step <= @step <= @section.end_step
+  where section.start_step <= step <= section.end_step
   claim if @tracks is some(tracks) { are_tracks_of(tracks, @section) }
 
 pub fn Walk.new(section: Section) -> Walk {
@@ -21,7 +21,8 @@ pub fn Walk.new(section: Section) -> Walk {
 pub fn Walk.next(edit self) -> List<Event>? {
   claim @section == old @section
   claim events_before(@section, @step) == events_before(@section, old @step) + (result else [])
-  claim if result is none { @step == @section.end_step } else { @step > old @step }
+  claim if result is none { @step == @section.end_step }
+  claim result is none or @step > old @step
 
   // However long a silence is, only its first few steps are tried.
   claim Section.events_at.calls.size <= silent_steps_before_skip + 1
@@ -131,6 +132,8 @@ proof fn has_events_when_due(section: Section, step: Int) {
   filled = fill_hits(section, section.fills, step, swung)
   prove step_events(section, step).size == loops.size + played.size + filled.size
   prove (loops.size + played.size > 0) == has_pattern_event(section, section.patterns, step)
+
+  // The fills' hits are the rest of the step's events.
   prove (filled.size > 0) == has_fill_hit(section, section.fills, step)
 }
 

@@ -70,7 +70,6 @@ pub fn write<E>(place: Place, section: Section, add: fn([u8]) fails E) -> ProofO
   var walk = Walk(section)
   while walk.next() is some(events) {
     decreases section.end_step - walk.step
-    invariant walk.section == section
     invariant sent
       == place_bytes(place)
         + head_bytes(section)
