@@ -172,7 +172,7 @@ The proofs about files stop at the calls to the grant. They don't cover what the
 - That the files' names and format are the ones above, that a file which is cut short or has anything but empty lines after its end line is refused, and that `read_song` refuses a `polymeter 1` file.
 - That empty lines and a byte order mark never change what a file reads as, or why it's refused.
 - Which error each mistake gets, and which file, pattern or fill a refusal names.
-- That the `save` above lets another task keep waking, that a deadline stops it promptly, and what it then leaves behind. The test on a real disk saves a drift of 5 million steps.
+- That the `save` above lets another task keep waking, that a deadline stops it promptly, and that the folder is then one song or is refused. The test on a real disk saves a drift of 5 million steps.
 - That skipping a silence is quick, however long it is, and that a lay-back is checked at once, however long its section is.
 - That a size limit stops a write, however long or silent the section is.
 
