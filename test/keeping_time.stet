@@ -5,12 +5,7 @@ import grants
 import io
 import polymeter { Grid, Pattern, Song, file_name, read_song }
 import tasks
-
-data Mismatch { expected: Text }
-
-fn check(holds: Bool, expected: Str) {
-  if not holds { fail Mismatch { expected } }
-}
+import ./checking { Mismatch, check }
 
 fn check_time(since: MonotonicTime, limit: Duration, job: Str) {
   taken = Clock.monotonic() - since

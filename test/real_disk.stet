@@ -4,12 +4,7 @@ import file_details { make_symlink }
 import grants
 import io
 import polymeter { Grid, Pattern, Song, read_section, read_song }
-
-data Mismatch { expected: Text }
-
-fn check(holds: Bool, expected: Str) {
-  if not holds { fail Mismatch { expected } }
-}
+import ./checking { check }
 
 fn check_link_out(place: Path) {
   io.make_folders("{place}/song")

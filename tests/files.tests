@@ -4,17 +4,9 @@ import polymeter { FormatError, Grid, Name, Pattern, Song, read_section, read_so
 import sim
 import system { FakeDisk }
 import tasks
-import ./helpers { clip_of, clips_of }
+import ./helpers { clip_of, expect_reads_back, song_of, write_with_each_fault }
 
 with Fs, Disk, FileInfo, FileControl = FakeDisk.new()
-
-// Each section is one bar of four steps.
-fn song_of(names: [Str]) -> Song {
-  var song = Song(Grid(24, swing_ticks: 8, steps_per_bar: 4))
-  patterns = [Pattern.parse("kick", "x..."), Pattern.parse("open hat", "x.x")]
-  for name in names { song.add(name, patterns, :bars(1)) }
-  song
-}
 
 fn file_names() -> List<Text> { Fs.files.keys().sorted() }
 
@@ -63,14 +55,6 @@ test "the folder's size limit stops an endless section, and keeps the old file" 
   }
 
   expect Fs.files == before
-}
-
-fn expect_reads_back(song: Song) {
-  for index, section in song.sections {
-    expect read_section(fake_folder().readable, index) == clip_of(section)
-  }
-
-  expect read_song(fake_folder().readable) == clips_of(song)
 }
 
 test "any name reads back" (name: Name) {
@@ -218,22 +202,7 @@ test "wherever the power or the disk fails, files stay whole, and writing again 
   earlier = other_song_of(["a", "b", "c", "d"])
   earlier.write(fake_folder())
   song = song_of(["intro", "outro"])
-
-  // The last choice comes after the write's last change, so every earlier one has been tried.
-  changes_before_fault = each(0..=24)
-  if each(true, false) {
-    Disk.power_loss_after = changes_before_fault
-  } else {
-    Fs.failing_changes = [changes_before_fault]
-  }
-
-  var is_written = true
-  song.write(fake_folder()) catch _ { is_written = false }
-  if changes_before_fault == 0 { expect not is_written }
-  if changes_before_fault == 24 { expect is_written }
-
-  Fs.failing_changes = []
-  Disk.restart(each(0..4))
+  is_written = write_with_each_fault(song, most_changes: 24)
   expect_whole_files(song, earlier)
   if not is_written { song.write(fake_folder()) }
 

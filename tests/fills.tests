@@ -2,13 +2,13 @@ import grants { fake_folder }
 import io
 import polymeter { Event, Fill, Grid, Pattern, Song, SongError, read_song }
 import system { FakeDisk }
-import ./helpers { clips_of, empty_song, hat, kick, step_ranges, ticks_of, trio }
+import ./helpers {
+  boundary, clips_of, closing, empty_song, hat, hit, kick, opening, snare, step_ranges, ticks_of,
+  trio,
+}
 
 with Fs, Disk, FileInfo, FileControl = FakeDisk.new()
 
-fn opening(name: Str, steps: Str) -> Fill { :opening(Pattern.parse(name, steps)) }
-fn closing(name: Str, steps: Str) -> Fill { :closing(Pattern.parse(name, steps)) }
-fn hit(tick: Int, name: Str) -> Event { Event { tick, kind: :hit, pattern: name } }
 fn rests(count: Size) -> Text { ".".repeat(count) }
 
 test "a crash opens a section once, live and in its file" {
@@ -16,11 +16,7 @@ test "a crash opens a section once, live and in its file" {
   song.add("drift", trio(), :until_realigned)
   song.add("chorus", [kick()], :bars(1), fills: [opening("crash", "x")])
   chorus = song.sections[1]
-  expect chorus.events_at(140) == [
-    Event { tick: 3360, kind: :loop_start, pattern: "kick" },
-    hit(3360, "kick"),
-    hit(3360, "crash"),
-  ]
+  expect chorus.events_at(140) == [boundary(3360, "kick"), hit(3360, "kick"), hit(3360, "crash")]
   expect chorus.events().count(event => event.pattern == "crash") == 1
 
   song.write(fake_folder())
@@ -30,8 +26,7 @@ test "a crash opens a section once, live and in its file" {
 
 test "a closing fill takes its pattern's place, even with a rest, and the others play on" {
   var song = empty_song()
-  snare = Pattern.parse("snare", "....x...")
-  song.add("a", [snare, kick()], :bars(1), fills: [closing("snare", ".xxx")])
+  song.add("a", [snare(), kick()], :bars(1), fills: [closing("snare", ".xxx")])
   expect ticks_of(song.sections[0], :hit, "snare") == [96, 320, 336, 368]
   expect ticks_of(song.sections[0], :loop_start, "snare") == [0, 192]
   expect ticks_of(song.sections[0], :hit, "kick") == [0, 96, 192, 288]

@@ -3,54 +3,38 @@
 import grants { fake_folder }
 import polymeter { FormatError, FormatProblem, Pattern, Song, SongError, read_section, read_song }
 import system { FakeDisk }
-import ./helpers { clip_of, clips_of, empty_song, kick }
+import ./helpers { clip_of, clips_of, edit_file, empty_song, kick, kicks, refusal, snare }
 
 with Fs, Disk, FileInfo, FileControl = FakeDisk.new()
 
 const second = "section-002.drums"
 const byte_order_mark = "\u{feff}"
 
-// The second file has 16 lines, of which the 10th is "loop 480 kick", the 11th "hit 480 kick" and
-// the 16th "end 768".
-fn write_kicks() -> Song {
-  var song = empty_song()
-  for _ in 0..3 { song.add("part", [kick()], :bars(1)) }
-  song.write(fake_folder())
-  song
-}
-
-fn edit_second(part: Str, replacement: Str) {
-  text = fake_folder().readable.read_text(second)
-  expect text.contains(part)
-  fake_folder().save(second, text.replace(part, replacement))
-}
-
 // The file is refused at the same line by itself and in its song.
 fn expect_damaged(line_number: Int, problem: FormatProblem) {
   expected = FormatError { line_number, problem }
-  var alone: FormatError? = none, in_song: SongError? = none
+  var alone: FormatError? = none
   _ = read_section(fake_folder().readable, 1) catch FormatError(e) { alone = e }
-  _ = read_song(fake_folder().readable) catch SongError(e) { in_song = e }
   expect alone == expected
-  expect in_song == SongError { file: second, problem: :damaged(expected) }
+  expect refusal() == (second, :damaged(expected))
 }
 
 test "a loop boundary between two steps is refused at its own line" {
-  _ = write_kicks()
-  edit_second("loop 480", each("loop 479", "loop 481"))
+  kicks().write(fake_folder())
+  edit_file(second, "loop 480", each("loop 479", "loop 481"))
   expect_damaged(10, :between_steps)
 }
 
 test "a hit may fall between two steps" {
-  _ = write_kicks()
-  edit_second("hit 480", "hit 485")
+  kicks().write(fake_folder())
+  edit_file(second, "hit 480", "hit 485")
   events = read_song(fake_folder().readable)[1].events
   expect events.size == 8 and events[3].tick == 485
 }
 
 test "a hit that's moved past another needs its line moved too, as README.md shows" {
   var song = empty_song()
-  song.add("part", [Pattern.parse("snare", "....x..."), kick()], :bars(1))
+  song.add("part", [snare(), kick()], :bars(1))
   song.write(fake_folder())
   first = "section-001.drums"
   text = fake_folder().readable.read_text(first)
@@ -69,7 +53,8 @@ test "a hit that's moved past another needs its line moved too, as README.md sho
 }
 
 test "empty lines and a byte order mark leave the song as it was" {
-  song = write_kicks()
+  song = kicks()
+  song.write(fake_folder())
   text = fake_folder().readable.read_text(second)
   edited: Text = each(
     text + "\n\n",
@@ -84,32 +69,32 @@ test "empty lines and a byte order mark leave the song as it was" {
 }
 
 test "clearing a hit's line deletes the hit" {
-  _ = write_kicks()
-  edit_second("hit 480 kick", "")
+  kicks().write(fake_folder())
+  edit_file(second, "hit 480 kick", "")
   expect read_song(fake_folder().readable).map(clip => clip.events.size) == [8, 7, 8]
 }
 
 test "a refusal's line number counts empty lines" {
-  _ = write_kicks()
-  edit_second("loop 480", "loop 479")
-  edit_second("start 384\n", "start 384\n\n")
+  kicks().write(fake_folder())
+  edit_file(second, "loop 480", "loop 479")
+  edit_file(second, "start 384\n", "start 384\n\n")
   expect_damaged(11, :between_steps)
 }
 
 test "an edit that isn't just an empty line is still refused" {
-  _ = write_kicks()
+  kicks().write(fake_folder())
   (part, replacement, line_number, problem) = each(
     ("end 768\n", "end 768", 16, FormatProblem.cut_short),
     ("end 768\n", "end 768\n\nhit 480 kick\n", 18, FormatProblem.unexpected_line),
     ("hit 480 kick", " ", 11, FormatProblem.unexpected_line),
   )
 
-  edit_second(part, replacement)
+  edit_file(second, part, replacement)
   expect_damaged(line_number, problem)
 }
 
 test "a file of nothing but a byte order mark and empty lines is refused" {
-  _ = write_kicks()
+  kicks().write(fake_folder())
   count = each(0..3)
   fake_folder().save(second, byte_order_mark + each("\n", "\r\n").repeat(count))
   expect_damaged(count + 1, :cut_short)
@@ -126,8 +111,9 @@ test "a name may be a space, or begin with a byte order mark" {
 }
 
 test "writing the song again replaces hand edits" {
-  song = write_kicks()
-  edit_second("hit 480 kick", "")
+  song = kicks()
+  song.write(fake_folder())
+  edit_file(second, "hit 480 kick", "")
   song.write(fake_folder())
   expect read_song(fake_folder().readable) == clips_of(song)
 }

@@ -4,15 +4,14 @@ import io
 import polymeter { Event, Fill, Grid, Pattern, Song, SongError, read_song }
 import sha256
 import system { FakeDisk }
-import ./helpers { clips_of, empty_song, hat, kick, step_ranges, ticks_of, trio }
+import ./helpers {
+  boundary, clave, clips_of, empty_song, hat, hit, kick, snare, step_ranges, ticks_of, trio,
+}
 
 with Fs, Disk, FileInfo, FileControl = FakeDisk.new()
 
-fn snare() -> Pattern { Pattern.parse("snare", "....x...") }
 fn roll() -> Pattern { Pattern.parse("snare", ".xxx") }
 fn crash() -> Pattern { Pattern.parse("crash", "x") }
-fn hit(tick: Int, name: Str) -> Event { Event { tick, kind: :hit, pattern: name } }
-fn boundary(tick: Int, name: Str) -> Event { Event { tick, kind: :loop_start, pattern: name } }
 
 // The contents of the song's files, one after another.
 fn bytes_of(song: Song) -> List<u8> {
@@ -61,7 +60,7 @@ test "a fill has its own amount" {
 
 test "events that share a tick keep their order" {
   var song = empty_song()
-  song.add("a", [kick().laid_back(4), Pattern.parse("clave", "x..x.").laid_back(4)], :bars(1))
+  song.add("a", [kick().laid_back(4), clave().laid_back(4)], :bars(1))
   expect song.sections[0].events_at(0)
     == [boundary(0, "kick"), boundary(0, "clave"), hit(4, "kick"), hit(4, "clave")]
 }

@@ -5,14 +5,9 @@ import grants
 import io
 import polymeter { Grid, Pattern, Song, read_section, read_song }
 import system { FakeDisk }
+import ./helpers { song_of }
 
 with Fs, Disk, FileInfo, FileControl = FakeDisk.new()
-
-fn song_of(names: [Str]) -> Song {
-  var song = Song(Grid(24))
-  for name in names { song.add(name, [Pattern.parse("kick", "x...")], :bars(1)) }
-  song
-}
 
 // Makes an empty folder to grant, beside one that holds another song.
 fn granted_folder() -> grants.Writable {

@@ -7,7 +7,7 @@ import polymeter { Grid, Pattern, Song, file_name, read_song }
 import sim
 import system { FakeDisk }
 import tasks
-import ./helpers { clips_of }
+import ./helpers { clips_of, write_with_each_fault }
 
 with Fs, Disk, FileInfo, FileControl = FakeDisk.new()
 
@@ -25,7 +25,7 @@ type Version =
   | swapped_drums
   | longer_ending
 
-fn song_of(version: Version) -> Song {
+fn variation(version: Version) -> Song {
   ticks_per_step = if version == :finer_steps { 48 } else { 24 }
   swing_ticks = if version == :less_swing { 7 } else { 8 }
   var song = Song(Grid(ticks_per_step, swing_ticks, steps_per_bar: 2))
@@ -51,7 +51,7 @@ fn expect_one_of(songs: [Song]) {
 }
 
 test "a folder with files from two songs, or some missing, is one of the songs or is refused" {
-  songs = [song_of(:plain), song_of(each(Version.all))]
+  songs = [variation(:plain), variation(each(Version.all))]
   for at, song in songs { song.write(grants.writable("song {at}")) }
   for index in 0..4 {
     // There's no song 2, so that leaves the file out.
@@ -64,23 +64,9 @@ test "a folder with files from two songs, or some missing, is one of the songs o
 }
 
 test "wherever a write stops, the folder is the old song or the new one, or is refused" {
-  songs = [song_of(:plain), song_of(each(:shorter, :longer, :other_steps))]
+  songs = [variation(:plain), variation(each(:shorter, :longer, :other_steps))]
   songs[0].write(fake_folder())
-
-  // The last choice comes after the write's last change, so every earlier one has been tried.
-  changes_before_fault = each(0..=32)
-  if each(true, false) {
-    Disk.power_loss_after = changes_before_fault
-  } else {
-    Fs.failing_changes = [changes_before_fault]
-  }
-
-  var is_written = true
-  songs[1].write(fake_folder()) catch _ { is_written = false }
-  if changes_before_fault == 32 { expect is_written }
-
-  Fs.failing_changes = []
-  Disk.restart(each(0..4))
+  is_written = write_with_each_fault(songs[1], most_changes: 32)
   expect_one_of(songs)
   if not is_written { songs[1].write(fake_folder()) }
 
@@ -88,7 +74,7 @@ test "wherever a write stops, the folder is the old song or the new one, or is r
 }
 
 test "a write that's killed leaves one song, or one that's refused" {
-  songs = [song_of(:longer), song_of(:other_steps)]
+  songs = [variation(:longer), variation(:other_steps)]
   songs[0].write(fake_folder())
   simulate(() => sim.with_crashes(() => {
     expect_one_of(songs)
@@ -99,7 +85,7 @@ test "a write that's killed leaves one song, or one that's refused" {
 }
 
 test "a save that a deadline stops leaves one song, or one that's refused until it's saved again" {
-  songs = [song_of(:longer), song_of(:other_steps)]
+  songs = [variation(:longer), variation(:other_steps)]
   songs[0].write(fake_folder())
   deadline = 5ms * each(0..=8)
   simulate(() => tasks.limit_waits(deadline, () => {
@@ -112,7 +98,11 @@ test "a save that a deadline stops leaves one song, or one that's refused until 
 }
 
 test "readers get one song or a refusal, while two others are written at once and afterward" {
-  songs = [song_of(:plain), song_of(:other_steps), song_of(each(:shorter, :longer, :less_swing))]
+  songs = [
+    variation(:plain),
+    variation(:other_steps),
+    variation(each(:shorter, :longer, :less_swing)),
+  ]
   songs[0].write(fake_folder())
   simulate(() => {
     _ = tasks.map([1, 2, 0, 0], at => {

@@ -6,33 +6,11 @@ import polymeter {
   read_song,
 }
 import system { FakeDisk }
-import ./helpers { clips_of }
+import ./helpers { clips_of, edit_file, kicks, refusal, solo }
 
 with Fs, Disk, FileInfo, FileControl = FakeDisk.new()
 
-// Each part is one drum's steps, and a number of bars.
-fn song_of(drum: Str, parts: [(Str, Int)]) -> Song {
-  var song = Song(Grid(24, swing_ticks: 8))
-  for at, (steps, bars) in parts {
-    song.add("part {at + 1}", [Pattern.parse(drum, steps)], :bars(bars))
-  }
-
-  song
-}
-
-fn kicks() -> Song { song_of("kick", [("x...", 1), ("x...", 1), ("x...", 1)]) }
-fn snares() -> Song { song_of("snare", [("..x.", 1), ("..x.", 100), ("..x.", 1)]) }
-
-fn refusal() -> (Text, SongProblem)? {
-  _ = read_song(fake_folder().readable) catch SongError(e) { return (e.file, e.problem) }
-  none
-}
-
-fn edit_file(name: Str, part: Str, replacement: Str) {
-  text = fake_folder().readable.read_text(name)
-  expect text.contains(part)
-  fake_folder().save(name, text.replace(part, replacement))
-}
+fn snares() -> Song { solo("snare", [("..x.", 1), ("..x.", 100), ("..x.", 1)]) }
 
 fn spans() -> List<(Int, Int)> {
   read_song(fake_folder().readable).map(clip => (clip.start_tick, clip.end_tick))
@@ -47,7 +25,7 @@ test "a whole song is read, whatever other files and folders are beside it" {
   expect clips.map(clip => clip.events.size) == [8, 8, 8]
   expect spans() == [(0, 384), (384, 768), (768, 1152)]
 
-  song_of("kick", []).write(fake_folder())
+  solo("kick", []).write(fake_folder())
   expect read_song(fake_folder().readable) == []
 }
 
@@ -92,7 +70,7 @@ test "the leftover with the lowest number is named" {
 }
 
 test "a section of another song is named, though its names and ticks are the same" {
-  song_of("kick", [("x...", 1), ("x.x.", 1), ("x...", 1)]).write(grants.writable("other"))
+  solo("kick", [("x...", 1), ("x.x.", 1), ("x...", 1)]).write(grants.writable("other"))
   kicks().write(fake_folder())
   Fs.files["section-002.drums"] = io.read("other/section-002.drums")
   expect refusal() == ("section-002.drums", :other_song)
@@ -166,7 +144,7 @@ test "a link past the song's end is a leftover, wherever it leads" {
 test "on a disk that ignores case, a song is read whole however its files are spelled" {
   Fs.ignores_case = true
   Fs.write_file(each("Section-001.drums", "Section-002.drums"), "")
-  song = song_of("kick", [("x...", 1), ("x.x.", 1)][..each(0..=2)])
+  song = solo("kick", [("x...", 1), ("x.x.", 1)][..each(0..=2)])
   song.write(fake_folder())
   expect read_song(fake_folder().readable) == clips_of(song)
 }
