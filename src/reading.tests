@@ -68,7 +68,7 @@ test "a section can't start or end between two steps" {
   expect problem_after("end 192", "end 144") is none
 }
 
-test "nor can a loop begin between two steps, in either version" {
+test "a loop can't begin between two steps, in either version" {
   expect problem_after("loop 96", "loop 97") == (5, :between_steps)
   expect problem_with(placed_sample.replace("hit 128", "loop 128")) == (10, :between_steps)
   expect problem_after("hit 128", "loop 144") is none

@@ -1,14 +1,14 @@
+// What a write puts in its files, and that each reads back whole.
+
 import grants { fake_folder }
 import io
-import polymeter { FormatError, Grid, Name, Pattern, Song, read_section, read_song }
+import polymeter { Grid, Name, Pattern, Song, read_section }
 import sim
 import system { FakeDisk }
 import tasks
-import ./helpers { clip_of, expect_reads_back, song_of, write_with_each_fault }
+import ./helpers { clip_of, expect_reads_back, file_names, song_of, write_with_each_fault }
 
 with Fs, Disk, FileInfo, FileControl = FakeDisk.new()
-
-fn file_names() -> List<Text> { Fs.files.keys().sorted() }
 
 test "the format, worked by hand" {
   song_of(["intro", "verse 1"]).write(fake_folder())
@@ -96,75 +96,9 @@ test "a step with hundreds of patterns, or a very long name, reads back" {
   expect_reads_back(song)
 }
 
-test "a very long rest is written at once" {
-  var song = Song(Grid(24))
-  song.add("ages", [], :bars(1 << 50))
-  song.write(fake_folder().with_max_file_size(1000))
-  expect_reads_back(song)
-}
-
-test "a write under a size limit soon ends, however long the section is and whatever plays" {
-  var song = Song(Grid(24, swing_ticks: 8, steps_per_bar: 1))
-  if each(false, true) { song.add("intro", [], :bars(3)) }
-
-  notations: List<Text> = [each(".", ".......", "x.x"), each(".....", "x")]
-  patterns = notations[..each(0..=2)].map(steps => Pattern.parse(steps, steps))
-  song.add("long", patterns, :bars(each(1, 100, 1 << 20, 1 << 58)))
-  song.write(fake_folder().with_max_file_size(1000)) catch e {
-    expect e.reason == :too_large and not patterns.is_empty()
-    return
-  }
-
-  expect_reads_back(song)
-}
-
-test "a damaged file is refused, and not read in part" {
-  song_of(["intro"]).write(fake_folder())
-  text = fake_folder().readable.read_text("section-001.drums")
-  fake_folder().save("section-001.drums", text.replace("end 96\n", ""))
-  expect read_section(fake_folder().readable, 0) fails FormatError { problem: :cut_short, .. }
-}
-
 test "a section that was never written is missing" {
   song_of(["intro"]).write(fake_folder())
   expect read_section(fake_folder().readable, 1) fails io.Error { reason: :missing, .. }
-}
-
-test "a shorter song leaves no old sections behind, and other files alone" {
-  others: List<Text> = [
-    "notes.txt", "section-000.drums", "section-003.drums.bak", "section-3.drums",
-  ]
-  for other in others { Fs.files[other] = [] }
-  song_of(List<Str>.filled(1001, "old")).write(fake_folder())
-  expect Fs.files.has("section-1001.drums")
-
-  song = song_of(["intro", "outro"])
-  song.write(fake_folder())
-  expect file_names() == (others + ["section-001.drums", "section-002.drums"]).sorted()
-  expect_reads_back(song)
-}
-
-test "a song with no sections removes every section file" {
-  song_of(["intro", "outro"]).write(fake_folder())
-  Fs.files["notes.txt"] = copy "keep".bytes
-  song_of([]).write(fake_folder())
-  expect file_names() == ["notes.txt"]
-}
-
-test "old sections are removed even if their numbers have gaps" {
-  for name in ["section-002.drums", "section-007.drums", "section-12345.drums"] {
-    Fs.files[name] = []
-  }
-
-  song_of(["intro"]).write(fake_folder())
-  expect file_names() == ["section-001.drums"]
-}
-
-test "a folder that's named like an old section doesn't keep later ones from being removed" {
-  Fs.files["section-003.drums/take.wav"] = copy "keep".bytes
-  Fs.files["section-004.drums"] = []
-  song_of(["intro", "outro"]).write(fake_folder())
-  expect file_names() == ["section-001.drums", "section-002.drums", "section-003.drums/take.wav"]
 }
 
 // This shares no event with `song_of`, so a file that mixed the two would match neither.

@@ -1,6 +1,8 @@
+// Steps that are played once, at one end of a section.
+
 import grants { fake_folder }
 import io
-import polymeter { Event, Fill, Grid, Pattern, Song, SongError, read_song }
+import polymeter { Grid, Pattern, Song, SongError, read_song }
 import system { FakeDisk }
 import ./helpers {
   boundary, clips_of, closing, empty_song, hat, hit, kick, opening, snare, step_ranges, ticks_of,
@@ -112,24 +114,6 @@ test "a fill can close on the last step that a song can have" {
   song.add("ages", [], :bars(Int.max_value() - 3))
   song.add("last", [], :bars(3), fills: [opening("tom", "x"), closing("tom", ".x")])
   expect song.sections[1].events() == [3, 1].map(early => hit(Int.max_value() - early, "tom"))
-}
-
-test "the silence before a fill takes no time to write" {
-  var song = empty_song()
-  song.add("ages", [], :bars(1_000_000_000_000), fills: [closing("tom", "x.")])
-  song.write(fake_folder())
-  expect read_song(fake_folder().readable).map(clip => clip.events)
-    == [[hit(383_999_999_999_952, "tom")]]
-}
-
-test "nor does the silence after a fill, or between two" {
-  var song = empty_song()
-  fills = [opening("stick", "x"), opening("tom", "..x."), closing("tom", "x.")][..each(2, 3)]
-  song.add("ages", [], :bars(1_000_000_000_000), fills: fills)
-  song.write(fake_folder())
-  expect read_song(fake_folder().readable) == clips_of(song)
-  expect song.sections[0].events()
-    == [hit(0, "stick"), hit(48, "tom"), hit(383_999_999_999_952, "tom")][..fills.size]
 }
 
 test "a section of a song that differs only in a fill is named" {

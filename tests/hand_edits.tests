@@ -1,9 +1,11 @@
 // Edits a song's files by hand.
 
 import grants { fake_folder }
-import polymeter { FormatError, FormatProblem, Pattern, Song, SongError, read_section, read_song }
+import polymeter {
+  FormatError, FormatProblem, Pattern, SongError, SongProblem, read_section, read_song,
+}
 import system { FakeDisk }
-import ./helpers { clip_of, clips_of, edit_file, empty_song, kick, kicks, refusal, snare }
+import ./helpers { clip_of, clips_of, edit_file, empty_song, kick, kicks, refusal, snare, song_of }
 
 with Fs, Disk, FileInfo, FileControl = FakeDisk.new()
 
@@ -116,4 +118,48 @@ test "writing the song again replaces hand edits" {
   edit_file(second, "hit 480 kick", "")
   song.write(fake_folder())
   expect read_song(fake_folder().readable) == clips_of(song)
+}
+
+test "a file whose hits were deleted or moved is still read in its song" {
+  kicks().write(fake_folder())
+  edit_file("section-002.drums", "hit 480 kick\n", "")
+  expect read_song(fake_folder().readable).map(clip => clip.events.size) == [8, 7, 8]
+
+  edit_file("section-001.drums", "hit 96 kick\n", "hit 100 kick\n")
+  expect read_song(fake_folder().readable)[0].events[3].tick == 100
+}
+
+test "a file that's been edited out of its song is named" {
+  kicks().write(fake_folder())
+  (part, replacement, refused) = each(
+    ("end 768", "end 792", ("section-003.drums", SongProblem.bad_start)),
+    ("start 384", "start 360", ("section-002.drums", SongProblem.bad_start)),
+    ("step 24", "step 12", ("section-002.drums", SongProblem.other_song)),
+    ("count 3", "count 2", ("section-002.drums", SongProblem.other_song)),
+  )
+
+  edit_file("section-002.drums", part, replacement)
+  expect refusal() == refused
+}
+
+test "a song has to start at tick 0" {
+  kicks().write(fake_folder())
+  edit_file("section-001.drums", "start 0\nloop 0 kick\nhit 0 kick\n", "start 24\n")
+  expect refusal() == ("section-001.drums", :bad_start)
+}
+
+test "a damaged file is named before any later one that's wrong" {
+  kicks().write(fake_folder())
+  edit_file("section-002.drums", "end 768\n", "")
+  fake_folder().remove("section-003.drums")
+  Fs.files["section-004.drums"] = []
+  expect refusal()
+    == ("section-002.drums", :damaged(FormatError { line_number: 16, problem: :cut_short }))
+}
+
+test "a damaged file is refused, and not read in part" {
+  song_of(["intro"]).write(fake_folder())
+  text = fake_folder().readable.read_text("section-001.drums")
+  fake_folder().save("section-001.drums", text.replace("end 96\n", ""))
+  expect read_section(fake_folder().readable, 0) fails FormatError { problem: :cut_short, .. }
 }

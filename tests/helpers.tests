@@ -67,6 +67,8 @@ pub fn clip_of(section: Section) -> Clip {
 
 pub fn clips_of(song: Song) -> List<Clip> { song.sections.map(clip_of) }
 
+pub fn file_names() -> List<Text> { Fs.files.keys().sorted() }
+
 pub fn expect_reads_back(song: Song) {
   for index, section in song.sections {
     expect read_section(fake_folder().readable, index) == clip_of(section)

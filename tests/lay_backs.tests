@@ -1,7 +1,9 @@
+// Drums that play a few ticks late.
+
 import codec
 import grants { fake_folder }
 import io
-import polymeter { Event, Fill, Grid, Pattern, Song, SongError, read_song }
+import polymeter { Fill, Grid, Pattern, Song, SongError, read_song }
 import sha256
 import system { FakeDisk }
 import ./helpers {

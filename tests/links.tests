@@ -3,7 +3,7 @@
 import file_details { make_symlink }
 import grants
 import io
-import polymeter { Grid, Pattern, Song, read_section, read_song }
+import polymeter { read_section, read_song }
 import system { FakeDisk }
 import ./helpers { song_of }
 

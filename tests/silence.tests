@@ -3,7 +3,7 @@
 import grants { fake_folder }
 import polymeter { Fill, Grid, Pattern, Song, read_song }
 import system { FakeDisk }
-import ./helpers { clips_of, empty_song, ticks_of }
+import ./helpers { clips_of, closing, empty_song, expect_reads_back, hit, opening, ticks_of }
 
 with Fs, Disk, FileInfo, FileControl = FakeDisk.new()
 
@@ -50,4 +50,44 @@ test "a hundred million silent steps are skipped, under a long fill and between 
 
   song.write(fake_folder())
   expect read_song(fake_folder().readable) == clips_of(song)
+}
+
+test "a very long rest is written at once" {
+  var song = Song(Grid(24))
+  song.add("ages", [], :bars(1 << 50))
+  song.write(fake_folder().with_max_file_size(1000))
+  expect_reads_back(song)
+}
+
+test "the silence before a fill takes no time to write" {
+  var song = empty_song()
+  song.add("ages", [], :bars(1_000_000_000_000), fills: [closing("tom", "x.")])
+  song.write(fake_folder())
+  expect read_song(fake_folder().readable).map(clip => clip.events)
+    == [[hit(383_999_999_999_952, "tom")]]
+}
+
+test "the silence after a fill, or between two, takes no time to write" {
+  var song = empty_song()
+  fills = [opening("stick", "x"), opening("tom", "..x."), closing("tom", "x.")][..each(2, 3)]
+  song.add("ages", [], :bars(1_000_000_000_000), fills: fills)
+  song.write(fake_folder())
+  expect read_song(fake_folder().readable) == clips_of(song)
+  expect song.sections[0].events()
+    == [hit(0, "stick"), hit(48, "tom"), hit(383_999_999_999_952, "tom")][..fills.size]
+}
+
+test "a write under a size limit soon ends, however long the section is and whatever plays" {
+  var song = Song(Grid(24, swing_ticks: 8, steps_per_bar: 1))
+  if each(false, true) { song.add("intro", [], :bars(3)) }
+
+  notations: List<Text> = [each(".", ".......", "x.x"), each(".....", "x")]
+  patterns = notations[..each(0..=2)].map(steps => Pattern.parse(steps, steps))
+  song.add("long", patterns, :bars(each(1, 100, 1 << 20, 1 << 58)))
+  song.write(fake_folder().with_max_file_size(1000)) catch e {
+    expect e.reason == :too_large and not patterns.is_empty()
+    return
+  }
+
+  expect_reads_back(song)
 }

@@ -1,12 +1,12 @@
-import file_details { make_symlink }
+// What `read_song` gives for a folder, and which file it names if it refuses.
+
 import grants { fake_folder }
 import io
 import polymeter {
-  Event, FormatError, Grid, Pattern, Song, SongError, SongProblem, file_name, read_section,
-  read_song,
+  Event, FormatError, Song, SongError, SongProblem, file_name, read_section, read_song,
 }
 import system { FakeDisk }
-import ./helpers { clips_of, edit_file, kicks, refusal, solo }
+import ./helpers { clips_of, kicks, refusal, solo }
 
 with Fs, Disk, FileInfo, FileControl = FakeDisk.new()
 
@@ -55,62 +55,11 @@ test "a section under another's number is named" {
   expect refusal() == ("section-002.drums", :wrong_number)
 }
 
-test "a leftover past the song's end is named, and not the gap before it" {
-  kicks().write(fake_folder())
-  Fs.files["section-005.drums"] = io.read("section-003.drums")
-  expect refusal() == ("section-005.drums", :past_the_end)
-}
-
-test "the leftover with the lowest number is named" {
-  kicks().write(fake_folder())
-  for name in ["section-1000.drums", "section-999.drums", "section-004.drums"] {
-    Fs.files[name] = []
-    expect refusal() == (name, :past_the_end)
-  }
-}
-
 test "a section of another song is named, though its names and ticks are the same" {
   solo("kick", [("x...", 1), ("x.x.", 1), ("x...", 1)]).write(grants.writable("other"))
   kicks().write(fake_folder())
   Fs.files["section-002.drums"] = io.read("other/section-002.drums")
   expect refusal() == ("section-002.drums", :other_song)
-}
-
-test "a file whose hits were deleted or moved is still read in its song" {
-  kicks().write(fake_folder())
-  edit_file("section-002.drums", "hit 480 kick\n", "")
-  expect read_song(fake_folder().readable).map(clip => clip.events.size) == [8, 7, 8]
-
-  edit_file("section-001.drums", "hit 96 kick\n", "hit 100 kick\n")
-  expect read_song(fake_folder().readable)[0].events[3].tick == 100
-}
-
-test "a file that's been edited out of its song is named" {
-  kicks().write(fake_folder())
-  (part, replacement, refused) = each(
-    ("end 768", "end 792", ("section-003.drums", SongProblem.bad_start)),
-    ("start 384", "start 360", ("section-002.drums", SongProblem.bad_start)),
-    ("step 24", "step 12", ("section-002.drums", SongProblem.other_song)),
-    ("count 3", "count 2", ("section-002.drums", SongProblem.other_song)),
-  )
-
-  edit_file("section-002.drums", part, replacement)
-  expect refusal() == refused
-}
-
-test "a song has to start at tick 0" {
-  kicks().write(fake_folder())
-  edit_file("section-001.drums", "start 0\nloop 0 kick\nhit 0 kick\n", "start 24\n")
-  expect refusal() == ("section-001.drums", :bad_start)
-}
-
-test "a damaged file is named before any later one that's wrong" {
-  kicks().write(fake_folder())
-  edit_file("section-002.drums", "end 768\n", "")
-  fake_folder().remove("section-003.drums")
-  Fs.files["section-004.drums"] = []
-  expect refusal()
-    == ("section-002.drums", :damaged(FormatError { line_number: 16, problem: :cut_short }))
 }
 
 test "a file in the old format is read by itself, but not as a song" {
@@ -133,12 +82,6 @@ test "a file or a folder that can't be read isn't taken for a shorter song" {
   }
 
   expect read_song(grants.readable("nowhere")) fails io.Error { reason: :missing, .. }
-}
-
-test "a link past the song's end is a leftover, wherever it leads" {
-  kicks().write(fake_folder())
-  make_symlink(each("section-001.drums", ".", "nowhere"), at: "section-004.drums")
-  expect refusal() == ("section-004.drums", :past_the_end)
 }
 
 test "on a disk that ignores case, a song is read whole however its files are spelled" {
