@@ -2,11 +2,14 @@
 
 import grants { fake_folder }
 import io
-import polymeter { Grid, Name, Pattern, Song, read_section }
+import polymeter { Grid, Length, Name, Pattern, Song, read_section }
 import sim
 import system { FakeDisk }
 import tasks
-import ./helpers { clip_of, expect_reads_back, file_names, song_of, write_with_each_fault }
+import ./helpers {
+  bytes_of, clip_of, empty_song, expect_reads_back, file_names, solo, song_of, ticks_of,
+  write_with_each_fault,
+}
 
 with Fs, Disk, FileInfo, FileControl = FakeDisk.new()
 
@@ -37,6 +40,26 @@ test "writing the same song again gives the same bytes" {
   other_song_of(["a", "b", "c"]).write(fake_folder())
   song_of(["intro", "outro"]).write(fake_folder())
   expect Fs.files == before
+}
+
+test "a song has the same bytes however its length was asked for, or its hits were spelled" {
+  (steps, length, finishes_bar) = each(
+    ("x...", Length.cycles(4), false),
+    ("x...", Length.until_realigned, true),
+    ("X...", Length.bars(1), false),
+  )
+
+  var song = empty_song()
+  song.add("part 1", [Pattern.parse("kick", steps)], length, finishes_bar)
+  expect bytes_of(song) == bytes_of(solo("kick", [("x...", 1)]))
+}
+
+test "a longer loop with the same hits is another song" {
+  (short, long) = (solo("kick", [("x...", 1)]), solo("kick", [("x...x...", 1)]))
+  expect ticks_of(long.sections[0], :hit, "kick") == ticks_of(short.sections[0], :hit, "kick")
+
+  id_lines = [short, long].map(song => copy bytes_of(song).utf8_lossy().lines()[1])
+  expect id_lines.all(line => line.starts_with("song ")) and id_lines[0] != id_lines[1]
 }
 
 test "a section's name doesn't choose its file" {

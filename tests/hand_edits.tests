@@ -5,7 +5,9 @@ import polymeter {
   FormatError, FormatProblem, Pattern, SongError, SongProblem, read_section, read_song,
 }
 import system { FakeDisk }
-import ./helpers { clip_of, clips_of, edit_file, empty_song, kick, kicks, refusal, snare, song_of }
+import ./helpers {
+  boundary, clip_of, clips_of, edit_file, empty_song, kick, kicks, refusal, snare, song_of,
+}
 
 with Fs, Disk, FileInfo, FileControl = FakeDisk.new()
 
@@ -162,4 +164,50 @@ test "a damaged file is refused, and not read in part" {
   text = fake_folder().readable.read_text("section-001.drums")
   fake_folder().save("section-001.drums", text.replace("end 96\n", ""))
   expect read_section(fake_folder().readable, 0) fails FormatError { problem: :cut_short, .. }
+}
+
+test "a boundary that's moved by a whole step is read" {
+  kicks().write(fake_folder())
+  edit_file(second, "loop 480 kick", "loop 456 kick")
+  events = read_song(fake_folder().readable)[1].events
+  expect events.size == 8 and events[2] == boundary(456, "kick")
+}
+
+test "a doubled hit is read" {
+  kicks().write(fake_folder())
+  edit_file(second, "hit 480 kick\n", "hit 480 kick\nhit 480 kick\n")
+  expect read_song(fake_folder().readable).map(clip => clip.events.size) == [8, 9, 8]
+}
+
+test "two lines that are joined are read as one long name" {
+  kicks().write(fake_folder())
+  edit_file(second, "loop 480 kick\n", "loop 480 kick")
+  events = read_song(fake_folder().readable)[1].events
+  expect events.size == 7 and events[2] == boundary(480, "kickhit 480 kick")
+}
+
+test "a last section that's made longer is read" {
+  kicks().write(fake_folder())
+  edit_file("section-003.drums", "end 1152", "end 11520")
+  expect read_song(fake_folder().readable).map(clip => clip.end_tick) == [384, 768, 11_520]
+}
+
+fn message_after(part: Str, replacement: Str) -> Text? {
+  kicks().write(fake_folder())
+  edit_file(second, part, replacement)
+  _ = read_section(fake_folder().readable, 1) catch FormatError(e) { return "{e}" }
+  none
+}
+
+test "a damaged section's refusal gives the line, and says what's wrong with it" {
+  expect message_after("polymeter 2", "polymeter 3")
+    == "line 1: only versions 1 and 2 of the format can be read"
+  expect message_after("loop 480", "loop 479")
+    == "line 10: a section or a loop can't start or end between two steps"
+  expect message_after("hit 480", "hit 479")
+    == "line 11: this tick is too early to follow the line before"
+  expect message_after("hit 480 kick", "hit 480")
+    == "line 11: a name is missing, or isn't one line of UTF-8"
+  expect message_after("end 768\n", "end 768")
+    == "line 16: the file stops before its end line is complete"
 }

@@ -69,6 +69,12 @@ pub fn clips_of(song: Song) -> List<Clip> { song.sections.map(clip_of) }
 
 pub fn file_names() -> List<Text> { Fs.files.keys().sorted() }
 
+// The contents of the song's files, one after another.
+pub fn bytes_of(song: Song) -> List<u8> {
+  song.write(fake_folder())
+  file_names().flat_map(name => fake_folder().readable.read(name))
+}
+
 pub fn expect_reads_back(song: Song) {
   for index, section in song.sections {
     expect read_section(fake_folder().readable, index) == clip_of(section)

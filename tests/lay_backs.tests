@@ -7,19 +7,14 @@ import polymeter { Fill, Grid, Pattern, Song, SongError, read_song }
 import sha256
 import system { FakeDisk }
 import ./helpers {
-  boundary, clave, clips_of, empty_song, hat, hit, kick, snare, step_ranges, ticks_of, trio,
+  boundary, bytes_of, clave, clips_of, empty_song, hat, hit, kick, snare, step_ranges, ticks_of,
+  trio,
 }
 
 with Fs, Disk, FileInfo, FileControl = FakeDisk.new()
 
 fn roll() -> Pattern { Pattern.parse("snare", ".xxx") }
 fn crash() -> Pattern { Pattern.parse("crash", "x") }
-
-// The contents of the song's files, one after another.
-fn bytes_of(song: Song) -> List<u8> {
-  song.write(fake_folder())
-  Fs.files.keys().sorted().flat_map(name => fake_folder().readable.read(name))
-}
 
 test "a song with no amounts has the bytes that it had before drums could be laid back" {
   var song = empty_song()

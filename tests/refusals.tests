@@ -1,7 +1,7 @@
 // Why a grid, a pattern or a section is refused, and in what words.
 
 import polymeter { Grid, GridError, PatternError, SectionError, Song }
-import ./helpers { hat, kick, step_ranges }
+import ./helpers { empty_song, hat, kick, opening, step_ranges }
 
 test "a section that's refused leaves the song as it was" {
   var song = Song(Grid(24))
@@ -11,6 +11,17 @@ test "a section that's refused leaves the song as it was" {
   expect song.add("a", [kick()], :bars(each(0, -1))) fails :no_bars
   expect song.add("a", [], :until_realigned) fails :nothing_to_realign
   expect step_ranges(song) == [(0, 16)]
+}
+
+test "a section with several faults is refused for one at a time, in a fixed order" {
+  var song = empty_song()
+  late = kick().laid_back(24)
+  toms = [opening("tom", "x"), opening("tom", "x")]
+  expect song.add("", [late, late], :bars(1 << 55), fills: toms) fails :bad_name
+  expect song.add("a", [late, late], :bars(1 << 55), fills: toms) fails :repeated_pattern("kick")
+  expect song.add("a", [late], :bars(1 << 55), fills: toms) fails :too_long
+  expect song.add("a", [late], :bars(1), fills: toms) fails :overlapping_fills("tom")
+  expect song.add("a", [late], :bars(1)) fails :bad_lay_back("kick")
 }
 
 test "each refusal says what to mend" {

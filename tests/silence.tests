@@ -41,6 +41,16 @@ test "skipping silence drops no event, wherever the section starts and whatever 
   expect read_song(fake_folder().readable) == clips_of(song)
 }
 
+test "a sparse pattern and its closing fill are swung and laid back across their silences" {
+  var song = empty_song()
+  fill = Fill.closing(sparse("gong", 20, [19]).laid_back(3))
+  song.add("a", [sparse("gong", 25, [1]).laid_back(5)], :bars(5), fills: [fill])
+  section = song.sections[0]
+  expect ticks_of(section, :loop_start, "gong") == [0, 600, 1200, 1800]
+  expect ticks_of(section, :hit, "gong") == [37, 629, 1237, 1907]
+  expect section.events().size == 8
+}
+
 test "a hundred million silent steps are skipped, under a long fill and between loops" {
   var song = empty_song()
   gong = sparse("gong", 100_003, [0, 50_000])

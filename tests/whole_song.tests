@@ -1,12 +1,16 @@
 // What `read_song` gives for a folder, and which file it names if it refuses.
 
+import codec
 import grants { fake_folder }
 import io
 import polymeter {
-  Event, FormatError, Song, SongError, SongProblem, file_name, read_section, read_song,
+  Event, FormatError, Pattern, Song, SongError, SongProblem, file_name, read_section, read_song,
 }
+import sha256
 import system { FakeDisk }
-import ./helpers { clips_of, kicks, refusal, solo }
+import ./helpers {
+  bytes_of, clave, clips_of, closing, empty_song, kick, kicks, opening, refusal, snare, solo,
+}
 
 with Fs, Disk, FileInfo, FileControl = FakeDisk.new()
 
@@ -90,6 +94,27 @@ test "on a disk that ignores case, a song is read whole however its files are sp
   song = solo("kick", [("x...", 1), ("x.x.", 1)][..each(0..=2)])
   song.write(fake_folder())
   expect read_song(fake_folder().readable) == clips_of(song)
+}
+
+test "README.md's whole song reads back, and has the bytes that it always had" {
+  hi_hat = Pattern.parse("hi-hat", "x.xx.x.")
+  (roll, crash) = (closing("snare", "x.xxxxxx"), opening("crash", "x"))
+  var song = empty_song()
+  song.add("intro", [kick()], :bars(8))
+  song.add("drift", [kick(), clave(), hi_hat], :cycles(1), finishes_bar: true, fills: [roll])
+  song.add("chorus", [kick(), snare().laid_back(5), hi_hat], :bars(8), fills: [crash])
+  expect codec.hex(sha256.sha256(bytes_of(song)))
+    == "538cd3daca789b40655cc1a9acd73b8ec511d20e4630ccb3be0ef1b7e7e3388f"
+  expect spans() == [(0, 3072), (3072, 6528), (6528, 9600)]
+  expect read_song(fake_folder().readable).map(clip => clip.events.size) == [64, 269, 189]
+}
+
+test "a new folder whose first write failed reads as a song with no sections" {
+  folder = grants.writable("new").with_max_file_size(1000)
+  expect not Fs.is_folder("new")
+  expect solo("kick", [("x", 100)]).write(folder) fails io.Error { reason: :too_large, .. }
+  expect io.list_names("new").is_empty()
+  expect read_song(folder.readable) == []
 }
 
 fn message_for(problem: SongProblem) -> Text { "{SongError { file: "a.drums", problem }}" }
