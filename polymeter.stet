@@ -8,7 +8,6 @@ must only panic explicitly
 
 import grants
 import io
-import system
 import ./src/event
 import ./src/fill
 import ./src/grid
@@ -18,7 +17,7 @@ import ./src/pattern
 import ./src/identity { Place, song_id }
 import ./src/reading { SectionFile }
 import ./src/section
-import ./src/writing
+import ./src/section_files { entry_at, listed_from, read_file, remove_sections, save_section }
 
 pub type Grid = grid.Grid
 pub type GridError = grid.GridError
@@ -144,140 +143,48 @@ spec fn place_in(song: Song, index: Int) -> Place? {
   Place { song_id: song_id(song.sections), number: index + 1, section_count: song.sections.size }
 }
 
-fn save_section(folder: grants.Writable, index: Size, place: Place, saved: Section) fails io.Error {
-  // It makes one save, to that section's file, and only succeeds if all of its text was saved.
-  claim never uses files except [grants.Writable.save_with]
-  claim grants.Writable.save_with.calls.size == 1 and writing.write.calls.size <= 1
-  claim before grants.Writable.save_with(_, file, _) { file == file_name(index) }
-  claim if succeeds {
-    grants.Writable.save_with returned _
-      and any writing.write returned text { text == writing.file_bytes(place, saved) }
-  }
-
-  folder.save_with(file_name(index), add => { _ = writing.write(place, saved, add) })
-}
-
-// Removes the files for the sections from the index `first` on. A folder with such a name isn't a
-// section, so it's left alone.
-fn remove_sections(folder: grants.Writable, first: Size) fails io.Error {
-  // No other file is touched.
-  claim never uses files except [
-    grants.Readable.list_names,
-    grants.Readable.stat,
-    grants.Writable.remove,
-  ]
-  claim before grants.Writable.remove(_, removed, _) {
-    is_file_from(first, removed) and is_folder(name: removed) returned false
-  }
-
-  // None that the folder lists is left.
-  claim before grants.Readable.list_names(_, place) { place == "." }
-  claim if succeeds {
-    last grants.Readable.list_names returned names and every found in names {
-      if is_file_from(first, found) { is_cleared(found) }
-    }
-  }
-
-  // `read_song` looks for the first file by name, so it has to go even if a disk that ignores case
-  // would list it as Section-001.drums.
-  if first == 0 and not is_folder(folder.readable, file_name(0)) { folder.remove(file_name(0)) }
-
-  listed = folder.readable.list_names(".")
-  for at, found in listed {
-    invariant every done in listed[..at] {
-      if is_file_from(first, done) { is_cleared(done) }
-    }
-
-    if index_of_file(found) is some(index) and index >= first {
-      if not is_folder(folder.readable, found) { folder.remove(found) }
-    }
-  }
-}
-
-spec fn is_cleared(found: Str) -> Bool {
-  grants.Writable.remove(name: found) returned _ or is_folder(name: found) returned true
-}
-
-// A link to a folder doesn't count as one.
-fn is_folder(folder: grants.Readable, name: Str) -> Bool fails io.Error {
-  claim before grants.Readable.stat(_, asked) { asked == name }
-  claim if succeeds {
-    last grants.Readable.stat returned stat and result == (stat?.kind == :folder)
-  }
-
-  folder.stat(name)?.kind == :folder
-}
-
-spec fn is_file_from(first: Int, found: Str) -> Bool {
-  any index: Size { index >= first and found == file_name(index) }
-}
-
-// The file for `song.sections[index]`, so the first is section-001.drums. A section's own name is
-// left out, since it could hold a slash, or be used twice.
-pub fn file_name(index: Size) -> Text { "section-{(index + 1).zero_pad(3)}.drums" }
-
-// Undoes `file_name`. It's none for any other file, even one such as section-1.drums.
-fn index_of_file(found: Str) -> Size? {
-  claim if result is some(index) { found == file_name(index) }
-  claim every index: Size {
-    if found == file_name(index) { result == index }
-  }
-
-  number = try found.strip_prefix("section-")?.strip_suffix(".drums")?.to_int()
-  if number < 1 { return none }
-  index = try Size.of(number - 1)
-  if found == file_name(index) { index } else { none }
-}
+// The file for `song.sections[index]`, so the first is section-001.drums.
+pub fn file_name(index: Size) -> Text { section_files.file_name(index) }
 
 // Reads back the file that was written for `song.sections[index]`.
 pub fn read_section(folder: grants.Readable, index: Size) -> Clip fails io.Error | FormatError
     uses files.read {
-  // It reads that section's file and no other, and the only limit on its size is the grant's.
-  claim never uses files except [grants.Readable.read]
-  claim grants.Readable.read.calls.size == 1
-  claim before grants.Readable.read(_, file, max_bytes) {
-    file == file_name(index) and max_bytes == system.no_limit
-  }
+  // It gives what `read_file` does for that index, and has no reason of its own to fail.
+  claim never uses files except [read_file]
+  claim read_file.calls.size == 1
+  claim before read_file(_, asked) { asked == index }
+  claim if succeeds { last read_file returned file and result == file.clip }
+  claim if fails { read_file failed _ }
 
-  // If the file holds a section's text, in either version, the result is that section.
-  claim every grants.Readable.read returned bytes {
-    every place: Place? {
-      every written: Section {
-        if bytes == writing.file_bytes(place, written) { succeeds and result.is_copy_of(written) }
-      }
-    }
-  }
+  // Even if the file has been edited, its ticks make sense.
+  claim if succeeds { result.is_in_order() and result.is_on_grid() }
 
-  // Whatever it holds, the events are in order, inside a section that ends after it starts.
-  claim if succeeds { grants.Readable.read returned _ and result.is_in_order() }
-  claim if succeeds { result.is_on_grid() }
-
-  reading.parse(folder.read(file_name(index))).clip
+  read_file(folder, index).clip
 }
 
 // Reads every section of the song in a folder, in order. It refuses unless the folder's section
 // files are all of one song. If there are none, that's a song with no sections.
 pub fn read_song(folder: grants.Readable) -> List<Clip> fails io.Error | SongError uses files.read {
-  claim never uses files except [has_file, read_sections, first_file_from]
+  claim never uses files except [entry_at, read_sections, first_file_from]
 
   // The result is what `read_sections` gave, and is only empty if there's no first file.
   claim if succeeds {
     (last read_sections returned sections and result == sections)
-      or (result.is_empty() and has_file(name: file_name(0)) returned false)
+      or (result.is_empty() and has_no_file(0))
   }
 
   // No section file is left over, and it has no other reason of its own to refuse.
   claim if succeeds { first_file_from(first: result.size) returned none }
   claim if fails SongError(_) { read_sections failed _ or first_file_from returned some(_) }
-  claim before read_sections(_) { has_file(name: file_name(0)) returned true }
+  claim before read_sections(_) { entry_at(index: 0) returned :file }
   claim before first_file_from(_, first) {
     (last read_sections returned sections and first == sections.size)
-      or (first == 0 and has_file(name: file_name(0)) returned false)
+      or (first == 0 and has_no_file(0))
   }
 
   // The song's own files are looked up by name. A listing can miss one that's being replaced, and
   // on a disk that ignores case, it can spell one differently.
-  clips = if has_file(folder, file_name(0)) { read_sections(folder) } else { [] }
+  clips = if entry_at(folder, 0) == :file { read_sections(folder) } else { [] }
   if first_file_from(folder, first: clips.size) is some(index) {
     if clips.is_empty() { refuse(0, :missing) }
     refuse(index, :past_the_end)
@@ -335,7 +242,7 @@ fn read_sections(folder: grants.Readable) -> List<Clip> fails io.Error | SongErr
       }
     }
 
-    file = read_file(folder, clips.size)
+    file = read_needed_file(folder, clips.size)
     if joining.refusal(previous, clips, file) is some(problem) { refuse(clips.size, problem) }
     previous = file.place
     clips.push(take file.clip)
@@ -378,79 +285,46 @@ spec fn is_from(file: SectionFile, song: Song) -> Bool {
     and file.clip.is_copy_of(song.sections[place.number - 1])
 }
 
-fn read_file(folder: grants.Readable, index: Size) -> SectionFile fails io.Error | SongError {
-  // As in `read_section`, it makes one read, and a section's text gives that section and its place.
-  claim never uses files except [grants.Readable.read]
-  claim grants.Readable.read.calls.size == 1
-  claim before grants.Readable.read(_, file, max_bytes) {
-    file == file_name(index) and max_bytes == system.no_limit
-  }
-
-  claim every grants.Readable.read returned bytes {
-    every place: Place? {
-      every written: Section {
-        if bytes == writing.file_bytes(place, written) {
-          succeeds and result.place == place and result.clip.is_copy_of(written)
-        }
+// Reads a file that the song has to have, so if it's missing or damaged, the song is refused.
+fn read_needed_file(folder: grants.Readable, index: Size) -> SectionFile
+    fails io.Error | SongError {
+  read_file(folder, index) catch error {
+    match error {
+      FormatError(damage) => refuse(index, :damaged(damage))
+      io.Error(failure) => {
+        if failure.reason is :missing | :is_folder { refuse(index, :missing) }
+        fail failure
       }
     }
   }
-
-  claim if succeeds { grants.Readable.read returned _ }
-  claim if succeeds { result.clip.is_in_order() and result.clip.is_on_grid() }
-
-  bytes = folder.read(file_name(index)) catch error {
-    if error.reason is :missing | :is_folder { refuse(index, :missing) }
-    fail error
-  }
-
-  reading.parse(bytes) catch error { refuse(index, :damaged(error)) }
 }
 
 // The lowest index from `first` on that has a file in the folder.
 fn first_file_from(folder: grants.Readable, first: Size) -> Size? fails io.Error {
-  claim before grants.Readable.list_names(_, listed) { listed == "." }
-  claim if succeeds and result is some(index) {
-    index >= first and has_file(name: file_name(index)) returned true
+  claim before listed_from(_, from) { from == first }
+  claim if succeeds and result is some(found) {
+    found >= first and entry_at(index: found) returned :file
   }
 
+  // Nothing that the folder lists before it is a file.
   claim if succeeds {
-    last grants.Readable.list_names returned names and is_none_before(result, first, names)
+    last listed_from returned indexes and every index in indexes {
+      if index < (result else index + 1) { has_no_file(index) }
+    }
   }
 
   var lowest: Size? = none
-  for found in folder.list_names(".") {
-    invariant if lowest is some(index) {
-      index >= first and has_file(name: file_name(index)) returned true
-    }
+  for index in listed_from(folder, first) {
+    invariant if lowest is some(found) { found >= first and entry_at(index: found) returned :file }
 
-    if index_of_file(found) is some(index) and index >= first and has_file(folder, found) {
-      lowest = min(index, lowest else index)
-    }
+    if entry_at(folder, index) == :file { lowest = min(index, lowest else index) }
   }
 
   lowest
 }
 
-// Whether none of the names is a section's file from the index `first` up to `end`, if there is
-// one.
-spec fn is_none_before(end: Size?, first: Int, names: [Text]) -> Bool {
-  every found in names {
-    if index_of_file(found) is some(index) and first <= index < (end else index + 1) {
-      has_file(name: found) returned false
-    }
-  }
-}
-
-// Like `write`, this takes anything but a folder for a file, even a link that leads nowhere.
-fn has_file(folder: grants.Readable, name: Str) -> Bool fails io.Error {
-  claim before grants.Readable.stat(_, asked) { asked == name }
-  claim if succeeds {
-    last grants.Readable.stat returned stat
-      and result == (stat is not none and stat?.kind != :folder)
-  }
-
-  folder.stat(name) is some(stat) and stat.kind != :folder
+spec fn has_no_file(asked: Size) -> Bool {
+  any entry_at(_, index) returned entry { index == asked and entry != :file }
 }
 
 fn refuse(index: Size, problem: SongProblem) -> never fails SongError {
