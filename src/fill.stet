@@ -44,6 +44,28 @@ pub fn Fill.clashes_with(self, other: Fill, start: Int, end: Int) -> Bool {
   @name() == other.name() and (are_at_one_end or @size() + other.size() > end - start)
 }
 
+// The steps of a section that no fill with this name covers. Fills are at its ends, so those steps
+// are all in a row, from the first number up to the second.
+pub fn uncovered_steps(fills: [Fill], name: Str, start: Int, end: Int) -> (Int, Int) {
+  require 0 <= start < end
+  proved require do_fit(fills, start, end)
+  claim start <= result.0 <= end and start <= result.1 <= end
+  claim every step in start..end {
+    is_covered(fills, name, start, end, step) == not (result.0 <= step < result.1)
+  }
+
+  var from = start, to = end
+  for each in fills {
+    if each.name() != name { continue }
+    match each {
+      :opening(_) => from = max(from, start + each.size())
+      :closing(_) => to = min(to, end - each.size())
+    }
+  }
+
+  (from, to)
+}
+
 // Whether the fill covers this step of the song, in a section from the step `start` up to `end`.
 pub spec fn covers(fill: Fill, start: Int, end: Int, step: Int) -> Bool {
   match fill {

@@ -49,29 +49,28 @@ fn check_lay_backs(grid: Grid, patterns: [Pattern], fills: [Fill], start: Int, e
   proved require do_fit(fills, start, end)
   claim succeeds == can_lay_back(grid, patterns, fills, start, end)
 
-  for each in patterns {
-    if each.lay_back_ticks == 0 { continue }
-    (from, to) = uncovered_steps(fills, each.name, start, end)
-    check_lay_back(grid, each, origin: 0, from, to)
-  }
-
-  for each in fills {
-    first = each.first_step(start, end)
-    check_lay_back(grid, each.pattern(), origin: first, from: first, to: first + each.size())
+  // Most amounts, 0 among them, fit any step, so it doesn't matter where those drums are heard.
+  for voice in voices(patterns, fills, start, end, each => not fits_any_step(grid, each)) {
+    check_lay_back(grid, voice)
   }
 }
 
-// Checks a pattern that begins a loop on the step `origin`, and is heard from `from` up to `to`.
-fn check_lay_back(grid: Grid, pattern: Pattern, origin: Int, from: Int, to: Int)
-    fails SectionError {
-  require 0 <= origin <= from, to >= 0
-  claim succeeds
-    == (0 <= pattern.lay_back_ticks < grid.ticks_per_step and every step in from..to {
-      if pattern.steps[(step - origin) % pattern.steps.size] { stays_in_step(grid, pattern, step) }
-    })
+// Whether the pattern's amount is allowed, and leaves a hit in its step even if it's swung.
+fn fits_any_step(grid: Grid, pattern: Pattern) -> Bool {
+  0 <= pattern.lay_back_ticks < grid.ticks_per_step - grid.swing_ticks
+}
 
+// Checks a voice whose amount is either out of range, or too much for an off-beat step.
+fn check_lay_back(grid: Grid, voice: Voice) fails SectionError {
+  require not fits_any_step(grid, voice.pattern)
+  claim succeeds
+    == (0 <= voice.pattern.lay_back_ticks < grid.ticks_per_step
+      and every step in voice.from..voice.to {
+        if voice.strikes(step) { stays_in_step(grid, voice.pattern, step) }
+      })
+
+  Voice { pattern, origin, from, to } = voice
   if not (0 <= pattern.lay_back_ticks < grid.ticks_per_step) { fail :bad_lay_back(pattern.name) }
-  if pattern.lay_back_ticks < grid.ticks_per_step - grid.swing_ticks { return }
 
   // Each hit of the first loop that's heard comes again after every `size` steps.
   size = pattern.steps.size
@@ -130,26 +129,4 @@ proof fn step_after_loops(grid: Grid, step: Int, loop_size: Int, end: Int, loops
 
   later = step + loops * loop_size
   prove step <= later < end and is_off_beat_again(grid, step, loop_size, later)
-}
-
-// The steps of a section that no fill with this name covers. Fills are at its ends, so those steps
-// are all in a row, from the first number up to the second.
-fn uncovered_steps(fills: [Fill], name: Str, start: Int, end: Int) -> (Int, Int) {
-  require 0 <= start < end
-  proved require do_fit(fills, start, end)
-  claim start <= result.0 <= end and start <= result.1 <= end
-  claim every step in start..end {
-    is_covered(fills, name, start, end, step) == not (result.0 <= step < result.1)
-  }
-
-  var from = start, to = end
-  for each in fills {
-    if each.name() != name { continue }
-    match each {
-      :opening(_) => from = max(from, start + each.size())
-      :closing(_) => to = min(to, end - each.size())
-    }
-  }
-
-  (from, to)
 }

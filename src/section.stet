@@ -11,6 +11,7 @@ import ./ordering { given_once_in_their_step }
 import ./pattern { Pattern, are_aligned, cycle_steps, is_cycle }
 import ./sorting { in_tick_order, sort_by_tick }
 import ./track { Track }
+import ./voice { Voice, voices }
 
 // How long a section lasts. `until_realigned` ends it at the next step on which all of its patterns
 // begin a loop together. A cycle is as long as they take from one such step to the next, but

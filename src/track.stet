@@ -1,6 +1,7 @@
 // Finds the next step on which a pattern hits or begins a loop, without visiting those between.
 
 import ./pattern { Pattern }
+import ./voice { Voice }
 
 // Some of the steps from `from` up to `to`: those that are one of the offsets after `from`, and
 // each that's whole loops after one of them.
@@ -19,12 +20,11 @@ pub fn Track.of_loops(pattern: Pattern, from: Int, to: Int) -> Track {
   Track { from, to, loop_size, offsets: [(loop_size - from % loop_size) % loop_size] }
 }
 
-// The steps from `from` up to `to` on which a pattern hits, if it begins a loop on `origin`.
-pub fn Track.of_hits(pattern: Pattern, origin: Int, from: Int, to: Int) -> Track {
-  require 0 <= origin <= from, to >= 0
-  claim every step: Int {
-    result.has(step) == (from <= step < to and pattern.hits_at(step - origin))
-  }
+// The steps on which a voice hits.
+pub fn Track.of_hits(voice: Voice) -> Track {
+  claim every step: Int { result.has(step) == voice.strikes(step) }
+
+  Voice { pattern, origin, from, to } = voice
 
   // A short section only pays for the part of a long pattern that it plays.
   loop_size = pattern.steps.size

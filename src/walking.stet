@@ -66,26 +66,24 @@ fn tracks_of(section: Section) -> List<Track> {
   claim are_tracks_of(result, section)
 
   (start, end) = (section.start_step, section.end_step)
+  heard = voices(section.patterns, section.fills, start, end, _ => true)
   var tracks = List<Track>()
+  tracks.reserve(section.patterns.size + heard.size)
   for at, each in section.patterns {
     invariant every step in start..end {
-      is_tracked(tracks, step) == has_pattern_event(section, section.patterns[..at], step)
+      is_tracked(tracks, step) == has_boundary(section.patterns[..at], step)
     }
 
-    (from, to) = uncovered_steps(section.fills, each.name, start, end)
     tracks.push(Track.of_loops(each, start, end))
-    tracks.push(Track.of_hits(each, origin: 0, from, to))
   }
 
-  for at, each in section.fills {
+  for at, voice in heard {
     invariant every step in start..end {
       is_tracked(tracks, step)
-        == (has_pattern_event(section, section.patterns, step)
-          or has_fill_hit(section, section.fills[..at], step))
+        == (has_boundary(section.patterns, step) or has_hit(heard[..at], step))
     }
 
-    first = each.first_step(start, end)
-    tracks.push(Track.of_hits(each.pattern(), origin: first, from: first, to: first + each.size()))
+    tracks.push(Track.of_hits(voice))
   }
 
   prove every step in start..end {
@@ -106,6 +104,14 @@ spec fn are_tracks_of(tracks: [Track], section: Section) -> Bool {
 
 spec fn is_tracked(tracks: [Track], step: Int) -> Bool {
   any track in tracks { track.has(step) }
+}
+
+spec fn has_boundary(patterns: [Pattern], step: Int) -> Bool {
+  any each in patterns { step % each.steps.size == 0 }
+}
+
+spec fn has_hit(heard: [Voice], step: Int) -> Bool {
+  any voice in heard { voice.strikes(step) }
 }
 
 spec fn has_pattern_event(section: Section, patterns: [Pattern], step: Int) -> Bool {
