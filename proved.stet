@@ -4,11 +4,10 @@
 import ./polymeter { Event, Fill, Grid, Length, Pattern, Section, Song, file_name }
 import ./src/event { are_ascending, are_distinct }
 import ./src/fill { covers, strikes }
-import ./src/ordering { given_once_in_their_step, ordered_before }
+import ./src/ordering { given_in_their_step, ordered_before }
 import ./src/pattern { are_aligned, is_cycle }
 import ./src/section {
-  boundaries, events_before, fill_hits, given_events, hits, is_planned_end, is_replaced,
-  step_events,
+  events_before, given_by_kind, given_events, is_planned_end, is_replaced, step_events,
 }
 
 // Events are in ascending tick order, inside their section, and none is played twice.
@@ -133,7 +132,7 @@ pub proof fn lay_backs_keep_every_hit(one: Section, other: Section, event: Event
   step = event.tick / size
   found_on_its_step(one, one.end_step, event)
   covered_alike(one, other, event.pattern, step)
-  given_once_in_their_step(other, step)
+  given_in_their_step(other, step)
   prove any moved in given_events(other, step) {
     moved.kind == event.kind and moved.pattern == event.pattern
   } by {
@@ -301,7 +300,7 @@ proof fn found_on_its_step(section: Section, end: Int, event: Event) {
 
   if end > section.start_step {
     found_on_its_step(section, end - 1, event)
-    given_once_in_their_step(section, end - 1)
+    given_in_their_step(section, end - 1)
     prove step_events(section, end - 1).has(event) == given_events(section, end - 1).has(event)
     given_when_due(section, end - 1, event)
   }
@@ -346,15 +345,10 @@ proof fn given_when_due(section: Section, step: Int, event: Event) {
   require section.start_step <= step < section.end_step
   claim given_events(section, step).has(event) == is_due(section, step, event)
 
-  on_grid = section.grid.tick_of(step)
-  swung = section.grid.swung_tick_of(step)
-  loops = boundaries(section.patterns, step, on_grid)
-  played = hits(section, section.patterns, step, swung)
-  filled = fill_hits(section, section.fills, step, swung)
-  prove given_events(section, step) == loops + played + filled
-  prove loops.has(event) == is_boundary(section, step, event)
-  prove played.has(event) == is_pattern_hit(section, step, event)
-  prove filled.has(event) == is_fill_hit(section, step, event)
+  kinds = given_by_kind(section, step)
+  prove kinds.boundaries.has(event) == is_boundary(section, step, event)
+  prove kinds.hits.has(event) == is_pattern_hit(section, step, event)
+  prove kinds.fill_hits.has(event) == is_fill_hit(section, step, event)
 }
 
 // Only the lengths of its patterns decide where a section ends.

@@ -1,9 +1,8 @@
-// Lemmas about the order of a section's events, which proved.stet and the reader's proof share.
+// Lemmas that a section's events are in order, each in its own step, and never doubled. The proofs
+// of playing, of reading and of proved.stet all use them.
 
 import ./event { Event, are_ascending, are_distinct, are_on_grid }
-import ./section {
-  Section, boundaries, events_before, fill_hits, given_events, hits, is_replaced, step_events,
-}
+import ./section { Section, events_before, given_by_kind, given_events, is_replaced, step_events }
 
 proof fn step_is_ordered(section: Section, step: Int) {
   require section.start_step <= step < section.end_step
@@ -14,40 +13,45 @@ proof fn step_is_ordered(section: Section, step: Int) {
   claim are_ascending(events) and are_distinct(events) and are_on_grid(events, size)
   claim every event in events { step * size <= event.tick < (step + 1) * size }
 
-  given_once_in_their_step(section, step)
+  given_once(section, step)
+  given_on_grid(section, step)
+  given_in_their_step(section, step)
 }
 
-pub proof fn given_once_in_their_step(section: Section, step: Int) {
+pub proof fn given_in_their_step(section: Section, step: Int) {
   require section.start_step <= step < section.end_step
 
-  spec events = given_events(section, step)
   spec size = section.grid.ticks_per_step
 
-  claim are_distinct(events) and are_on_grid(events, size)
-  claim every event in events { step * size <= event.tick < (step + 1) * size }
+  claim every event in given_events(section, step) { step * size <= event.tick < (step + 1) * size }
+}
 
-  on_grid = section.grid.tick_of(step)
-  swung = section.grid.swung_tick_of(step)
-  loops = boundaries(section.patterns, step, on_grid)
-  played = hits(section, section.patterns, step, swung)
-  filled = fill_hits(section, section.fills, step, swung)
-  prove events == loops + played + filled
-  prove are_distinct(loops + played)
+proof fn given_on_grid(section: Section, step: Int) {
+  require section.start_step <= step < section.end_step
+  claim are_on_grid(given_events(section, step), section.grid.ticks_per_step)
+}
+
+pub proof fn given_once(section: Section, step: Int) {
+  require section.start_step <= step < section.end_step
+  claim are_distinct(given_events(section, step))
+
+  kinds = given_by_kind(section, step)
+  prove are_distinct(kinds.boundaries + kinds.hits)
 
   // A fill's hit can't double a pattern's, since it takes that pattern's place.
-  prove every event in played { not is_replaced(section, event.pattern, step) }
-  prove every event in filled {
+  prove every event in kinds.hits { not is_replaced(section, event.pattern, step) }
+  prove every event in kinds.fill_hits {
     event.kind == :hit and is_replaced(section, event.pattern, step)
   }
 
-  fills_sound_once(section, step, swung)
-  join_is_distinct(loops + played, filled)
+  fills_sound_once(section, step)
+  join_is_distinct(kinds.boundaries + kinds.hits, kinds.fill_hits)
 }
 
 // No two fills with one name cover a step.
-proof fn fills_sound_once(section: Section, step: Int, tick: Int) {
+proof fn fills_sound_once(section: Section, step: Int) {
   require section.start_step <= step < section.end_step
-  claim are_distinct(fill_hits(section, section.fills, step, tick))
+  claim are_distinct(given_by_kind(section, step).fill_hits)
 }
 
 proof fn join_is_distinct(first: [Event], second: [Event]) {

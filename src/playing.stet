@@ -57,7 +57,7 @@ pub fn Section.events_at(self, step: Int) -> List<Event> {
   }
 
   prove events == given_events(self, step)
-  proof given_once_in_their_step(self, step)
+  proof given_once(self, step)
   sort_by_tick(edit events)
   events
 }
@@ -91,19 +91,28 @@ pub spec fn step_events(section: Section, step: Int) -> [Event] {
 
 // A step's events, in the order that their patterns and fills were given.
 pub spec fn given_events(section: Section, step: Int) -> [Event] {
+  kinds = given_by_kind(section, step)
+  kinds.boundaries + kinds.hits + kinds.fill_hits
+}
+
+pub spec data EventsByKind { boundaries: List<Event>, hits: List<Event>, fill_hits: List<Event> }
+
+pub spec fn given_by_kind(section: Section, step: Int) -> EventsByKind {
   on_grid = step * section.grid.ticks_per_step
   place_in_bar = step % section.grid.steps_per_bar
   swung = if place_in_bar % 2 == 0 { on_grid } else { on_grid + section.grid.swing_ticks }
-  boundaries(section.patterns, step, on_grid)
-    + hits(section, section.patterns, step, swung)
-    + fill_hits(section, section.fills, step, swung)
+  EventsByKind {
+    boundaries: boundaries(section.patterns, step, on_grid),
+    hits: hits(section, section.patterns, step, swung),
+    fill_hits: fill_hits(section, section.fills, step, swung),
+  }
 }
 
-pub spec fn boundaries(patterns: [Pattern], step: Int, tick: Int) -> [Event] {
+spec fn boundaries(patterns: [Pattern], step: Int, tick: Int) -> [Event] {
   events_for(patterns.filter(each => step % each.steps.size == 0), :loop_start, tick)
 }
 
-pub spec fn hits(section: Section, patterns: [Pattern], step: Int, tick: Int) -> [Event] {
+spec fn hits(section: Section, patterns: [Pattern], step: Int, tick: Int) -> [Event] {
   heard = patterns.filter(each => {
     step >= 0 and each.steps[step % each.steps.size] and not is_replaced(section, each.name, step)
   })
@@ -111,7 +120,7 @@ pub spec fn hits(section: Section, patterns: [Pattern], step: Int, tick: Int) ->
   events_for(heard, :hit, tick)
 }
 
-pub spec fn fill_hits(section: Section, fills: [Fill], step: Int, tick: Int) -> [Event] {
+spec fn fill_hits(section: Section, fills: [Fill], step: Int, tick: Int) -> [Event] {
   heard = fills.filter(each => strikes(each, section.start_step, section.end_step, step))
   events_for(heard.map(each => each.pattern()), :hit, tick)
 }

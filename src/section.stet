@@ -7,7 +7,7 @@ import ./fill { Fill, covers, do_fit, is_covered, strikes }
 import ./grid { Grid, lands_off_beat }
 import ./multiples { next_multiple }
 import ./name { Name, is_name }
-import ./ordering { given_once_in_their_step }
+import ./ordering { given_once }
 import ./pattern { Pattern, are_aligned, cycle_steps, is_cycle }
 import ./sorting { in_tick_order, sort_by_tick }
 import ./track { Track }

@@ -131,16 +131,14 @@ proof fn has_events_when_due(section: Section, step: Int) {
     == (has_pattern_event(section, section.patterns, step)
       or has_fill_hit(section, section.fills, step))
 
-  on_grid = section.grid.tick_of(step)
-  swung = section.grid.swung_tick_of(step)
-  loops = boundaries(section.patterns, step, on_grid)
-  played = hits(section, section.patterns, step, swung)
-  filled = fill_hits(section, section.fills, step, swung)
-  prove step_events(section, step).size == loops.size + played.size + filled.size
-  prove (loops.size + played.size > 0) == has_pattern_event(section, section.patterns, step)
+  kinds = given_by_kind(section, step)
+  prove step_events(section, step).size
+    == kinds.boundaries.size + kinds.hits.size + kinds.fill_hits.size
+  prove (kinds.boundaries.size + kinds.hits.size > 0)
+    == has_pattern_event(section, section.patterns, step)
 
   // The fills' hits are the rest of the step's events.
-  prove (filled.size > 0) == has_fill_hit(section, section.fills, step)
+  prove (kinds.fill_hits.size > 0) == has_fill_hit(section, section.fills, step)
 }
 
 proof fn gap_is_silent(section: Section, start: Int, end: Int) {
