@@ -1,14 +1,19 @@
 // What a listener can rely on, said in terms of the events that come out and not of how they're
-// made. This file is only here for its proofs.
+// made. This file is only here for its proofs. The terms that its promises use are at its end, and
+// the lemmas that prove them are in proofs/lemmas.stet.
+
+part proofs/lemmas
 
 import ./polymeter { Event, Fill, Grid, Length, Pattern, Section, Song, file_name }
 import ./src/event { are_ascending, are_distinct }
 import ./src/fill { covers, strikes }
 import ./src/ordering { given_in_their_step, ordered_before }
-import ./src/pattern { are_aligned, is_cycle }
+import ./src/pattern { are_aligned }
 import ./src/section {
   events_before, given_by_kind, given_events, is_planned_end, is_replaced, step_events,
 }
+
+// ---- What's played, and when ----
 
 // Events are in ascending tick order, inside their section, and none is played twice.
 pub proof fn events_are_in_order(section: Section) {
@@ -64,6 +69,41 @@ pub proof fn hits_stay_in_their_steps(section: Section, pattern: Pattern, step: 
 
   found_on_its_step(section, section.end_step, event)
 }
+
+// Whatever the meter, and wherever the section began, nothing in the first step of a bar is late,
+// unless it's a hit that's laid back, and then by just that much.
+pub proof fn downbeats_are_never_swung(section: Section, event: Event) {
+  require section.events().has(event)
+
+  spec size = section.grid.ticks_per_step
+  spec step = event.tick / size
+  spec delay = event.tick - step * size
+
+  claim if step % section.grid.steps_per_bar == 0 and delay != 0 {
+    event.kind == :hit
+      and ((any pattern in section.patterns {
+        pattern.name == event.pattern and pattern.lay_back_ticks == delay
+      })
+        or any fill in section.fills {
+          fill.name() == event.pattern and fill.pattern().lay_back_ticks == delay
+        })
+  }
+
+  found_on_its_step(section, section.end_step, event)
+}
+
+// No hit is ever doubled, since no drum is heard twice during a step.
+pub proof fn a_drum_strikes_once_in_a_step(section: Section, hit: Event, other: Event) {
+  require section.events().has(hit), section.events().has(other)
+  require hit.kind == :hit, other.kind == :hit, hit.pattern == other.pattern
+  require hit.tick / section.grid.ticks_per_step == other.tick / section.grid.ticks_per_step
+  claim hit == other
+
+  found_on_its_step(section, section.end_step, hit)
+  found_on_its_step(section, section.end_step, other)
+}
+
+// ---- Fills and lay-backs ----
 
 // On each step of a fill, its name sounds exactly if the fill has a hit there, whatever a pattern
 // or another fill with that name has. It's swung like any other hit, and laid back by the fill's
@@ -131,52 +171,12 @@ pub proof fn lay_backs_keep_every_hit(one: Section, other: Section, event: Event
 
   step = event.tick / size
   found_on_its_step(one, one.end_step, event)
-  covered_alike(one, other, event.pattern, step)
-  given_in_their_step(other, step)
-  prove any moved in given_events(other, step) {
-    moved.kind == event.kind and moved.pattern == event.pattern
-  } by {
-    prove if is_boundary(one, step, event) { given_events(other, step).has(event) } by {
-      given_when_due(other, step, event)
-    }
-
-    prove every at, pattern in one.patterns {
-      if pattern.name == event.pattern
-          and pattern.steps[step % pattern.steps.size]
-          and not is_replaced(one, event.pattern, step) {
-        given_events(other, step)
-          .any(moved => moved.kind == :hit and moved.pattern == event.pattern)
-      }
-    }
-
-    prove every at, fill in one.fills {
-      if fill.name() == event.pattern and strikes(fill, one.start_step, one.end_step, step) {
-        given_events(other, step)
-          .any(moved => moved.kind == :hit and moved.pattern == event.pattern)
-      }
-    }
-  }
-
-  prove every moved in given_events(other, step) {
-    moved.tick / size == step and events_before(other, other.end_step).has(moved)
-  } by {
-    given_when_due(other, step, moved)
-    found_on_its_step(other, other.end_step, moved)
-  }
+  given_alike(one, other, step, event)
+  given_are_played(other, step)
 }
 
-// Nor is one doubled, since no drum is heard twice during a step.
-pub proof fn a_drum_strikes_once_in_a_step(section: Section, hit: Event, other: Event) {
-  require section.events().has(hit), section.events().has(other)
-  require hit.kind == :hit, other.kind == :hit, hit.pattern == other.pattern
-  require hit.tick / section.grid.ticks_per_step == other.tick / section.grid.ticks_per_step
-  claim hit == other
-
-  found_on_its_step(section, section.end_step, hit)
-  found_on_its_step(section, section.end_step, other)
-}
-
-// No loop boundary moves, and nor does a hit of a drum whose own amounts are as they were.
+// Change a section's lay-backs, and no loop boundary moves. Nor does a hit of a drum whose own
+// amounts are as they were.
 pub proof fn lay_backs_move_nothing_else(one: Section, other: Section, event: Event) {
   require differ_only_in_lay_backs(one, other)
   require event.kind == :loop_start or is_laid_back_alike(one, other, event.pattern)
@@ -185,45 +185,7 @@ pub proof fn lay_backs_move_nothing_else(one: Section, other: Section, event: Ev
   step = event.tick / one.grid.ticks_per_step
   found_on_its_step(one, one.end_step, event)
   found_on_its_step(other, other.end_step, event)
-  covered_alike(one, other, event.pattern, step)
-  prove is_boundary(one, step, event) == is_boundary(other, step, event)
-  prove is_pattern_hit(one, step, event) == is_pattern_hit(other, step, event)
-  prove is_fill_hit(one, step, event) == is_fill_hit(other, step, event)
-}
-
-spec fn differ_only_in_lay_backs(one: Section, other: Section) -> Bool {
-  one.grid == other.grid
-    and one.start_step == other.start_step
-    and one.end_step == other.end_step
-    and one.patterns.size == other.patterns.size
-    and one.fills.size == other.fills.size
-    and (every at in 0..one.patterns.size { are_alike(one.patterns[at], other.patterns[at]) })
-    and every at in 0..one.fills.size {
-      are_alike(one.fills[at].pattern(), other.fills[at].pattern())
-        and (one.fills[at] is :opening(_)) == (other.fills[at] is :opening(_))
-    }
-}
-
-spec fn are_alike(one: Pattern, other: Pattern) -> Bool {
-  one.name == other.name and one.steps == other.steps
-}
-
-spec fn is_laid_back_alike(one: Section, other: Section, name: Str) -> Bool {
-  (every at, pattern in one.patterns {
-    if pattern.name == name { other.patterns.get(at) == pattern }
-  })
-    and every at, fill in one.fills {
-      if fill.name() == name { other.fills.get(at) == fill }
-    }
-}
-
-proof fn covered_alike(one: Section, other: Section, name: Str, step: Int) {
-  require differ_only_in_lay_backs(one, other)
-  claim is_replaced(one, name, step) == is_replaced(other, name, step)
-  claim every at in 0..one.fills.size {
-    strikes(one.fills[at], one.start_step, one.end_step, step)
-      == strikes(other.fills[at], one.start_step, one.end_step, step)
-  }
+  due_alike(one, other, step, event)
 }
 
 // A section that's accepted would start and end on the same steps with no fills and nothing laid
@@ -255,27 +217,7 @@ pub fn fills_and_lay_backs_never_move_a_section(
   with_fills.start_step == without.start_step and with_fills.end_step == without.end_step
 }
 
-// Whatever the meter, and wherever the section began, nothing in the first step of a bar is late,
-// unless it's a hit that's laid back, and then by just that much.
-pub proof fn downbeats_are_never_swung(section: Section, event: Event) {
-  require section.events().has(event)
-
-  spec size = section.grid.ticks_per_step
-  spec step = event.tick / size
-  spec delay = event.tick - step * size
-
-  claim if step % section.grid.steps_per_bar == 0 and delay != 0 {
-    event.kind == :hit
-      and ((any pattern in section.patterns {
-        pattern.name == event.pattern and pattern.lay_back_ticks == delay
-      })
-        or any fill in section.fills {
-          fill.name() == event.pattern and fill.pattern().lay_back_ticks == delay
-        })
-  }
-
-  found_on_its_step(section, section.end_step, event)
-}
+// ---- Files ----
 
 // One section never overwrites another, however long the chain.
 pub proof fn sections_never_share_a_file(index: Size, other: Size) {
@@ -288,89 +230,30 @@ pub proof fn files_are_named_inside_the_folder(index: Size) {
   claim not file_name(index).has('/') and not file_name(index).has('\\')
 }
 
-proof fn found_on_its_step(section: Section, end: Int, event: Event) {
-  require section.start_step <= end <= section.end_step
-  decreases end
+// ---- Terms ----
 
-  spec size = section.grid.ticks_per_step
-
-  claim events_before(section, end).has(event)
-    == (section.start_step * size <= event.tick < end * size
-      and is_due(section, event.tick / size, event))
-
-  if end > section.start_step {
-    found_on_its_step(section, end - 1, event)
-    given_in_their_step(section, end - 1)
-    prove step_events(section, end - 1).has(event) == given_events(section, end - 1).has(event)
-    given_when_due(section, end - 1, event)
-  }
-}
-
-// Whether the event is one of this step's.
-spec fn is_due(section: Section, step: Int, event: Event) -> Bool {
-  is_boundary(section, step, event)
-    or is_pattern_hit(section, step, event)
-    or is_fill_hit(section, step, event)
-}
-
-spec fn is_boundary(section: Section, step: Int, event: Event) -> Bool {
-  event.kind == :loop_start
-    and event.tick == step * section.grid.ticks_per_step
-    and any pattern in section.patterns {
-      pattern.name == event.pattern and step % pattern.steps.size == 0
+spec fn differ_only_in_lay_backs(one: Section, other: Section) -> Bool {
+  one.grid == other.grid
+    and one.start_step == other.start_step
+    and one.end_step == other.end_step
+    and one.patterns.size == other.patterns.size
+    and one.fills.size == other.fills.size
+    and (every at in 0..one.patterns.size { are_alike(one.patterns[at], other.patterns[at]) })
+    and every at in 0..one.fills.size {
+      are_alike(one.fills[at].pattern(), other.fills[at].pattern())
+        and (one.fills[at] is :opening(_)) == (other.fills[at] is :opening(_))
     }
 }
 
-spec fn is_pattern_hit(section: Section, step: Int, event: Event) -> Bool {
-  step >= 0 and not is_replaced(section, event.pattern, step) and any pattern in section.patterns {
-    pattern.steps[step % pattern.steps.size] and is_hit_of(pattern, section.grid, step, event)
-  }
+spec fn are_alike(one: Pattern, other: Pattern) -> Bool {
+  one.name == other.name and one.steps == other.steps
 }
 
-spec fn is_fill_hit(section: Section, step: Int, event: Event) -> Bool {
-  any fill in section.fills {
-    strikes(fill, section.start_step, section.end_step, step)
-      and is_hit_of(fill.pattern(), section.grid, step, event)
-  }
-}
-
-spec fn is_hit_of(pattern: Pattern, grid: Grid, step: Int, event: Event) -> Bool {
-  swing = if step % grid.steps_per_bar % 2 == 1 { grid.swing_ticks } else { 0 }
-  event.kind == :hit
-    and event.pattern == pattern.name
-    and event.tick == step * grid.ticks_per_step + swing + pattern.lay_back_ticks
-}
-
-proof fn given_when_due(section: Section, step: Int, event: Event) {
-  require section.start_step <= step < section.end_step
-  claim given_events(section, step).has(event) == is_due(section, step, event)
-
-  kinds = given_by_kind(section, step)
-  prove kinds.boundaries.has(event) == is_boundary(section, step, event)
-  prove kinds.hits.has(event) == is_pattern_hit(section, step, event)
-  prove kinds.fill_hits.has(event) == is_fill_hit(section, step, event)
-}
-
-// Only the lengths of its patterns decide where a section ends.
-proof fn ends_alike(
-  grid: Grid,
-  patterns: [Pattern],
-  others: [Pattern],
-  length: Length,
-  finishes_bar: Bool,
-  start: Int,
-  end: Int,
-) {
-  require patterns.size == others.size,
-    every at, pattern in patterns { pattern.steps == others[at].steps }
-  claim is_planned_end(grid, patterns, length, finishes_bar, start, end)
-    == is_planned_end(grid, others, length, finishes_bar, start, end)
-
-  prove every step: Int { are_aligned(patterns, step) == are_aligned(others, step) }
-}
-
-proof fn whole_loops(tick: Int, ticks_per_step: Int, steps: Int) {
-  require tick >= 0, ticks_per_step >= 1, steps >= 1
-  claim (tick % (steps * ticks_per_step) == 0)
-    == (tick % ticks_per_step == 0 and tick / ticks_per_step % steps == 0)
+spec fn is_laid_back_alike(one: Section, other: Section, name: Str) -> Bool {
+  (every at, pattern in one.patterns {
+    if pattern.name == name { other.patterns.get(at) == pattern }
+  })
+    and every at, fill in one.fills {
+      if fill.name() == name { other.fills.get(at) == fill }
+    }
 }
