@@ -45,7 +45,9 @@ pub fn Grid.reaches(self, step: Int) -> Bool {
 // The tick at which a step begins, without swing.
 pub fn Grid.tick_of(self, step: Int) -> Int {
   require @reaches(step)
-  claim result == step * @ticks_per_step
+
+  // It's one of the step's own ticks, and the first of them.
+  claim result / @ticks_per_step == step and result % @ticks_per_step == 0
 
   step * @ticks_per_step
 }
