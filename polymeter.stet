@@ -157,7 +157,7 @@ pub fn read_section(folder: grants.Readable, index: Size) -> Clip fails io.Error
   claim if fails { read_file failed _ }
 
   // Even if the file has been edited, its ticks make sense.
-  claim if succeeds { result.is_in_order() and result.is_on_grid() }
+  claim if succeeds { result.is_well_formed() }
 
   read_file(folder, index).clip
 }

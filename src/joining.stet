@@ -88,7 +88,7 @@ fn read_sections(folder: grants.Readable) -> List<Clip> fails io.Error | SongErr
   // Even if the files have been edited, the sections' ticks make sense, and join up.
   claim if succeeds { result.size >= 1 and are_joined(result) }
   claim if succeeds {
-    every clip in result { clip.is_in_order() and clip.is_on_grid() }
+    every clip in result { clip.is_well_formed() }
   }
 
   var clips = List<Clip>(), previous: Place? = none

@@ -2,7 +2,7 @@
 // bytes for a value come next, it returns that value and moves past them.
 
 import ./event { Event, EventKind, are_ascending, are_on_grid }
-import ./name { Name, is_name }
+import ./name { Name }
 import ./ordering { ordered_before }
 import ./identity { Place, SongId }
 import ./section { Section, events_before }
@@ -48,6 +48,9 @@ pub spec fn Clip.is_copy_of(self, section: Section) -> Bool {
     and @events == events_before(section, section.end_step)
 }
 
+// What's true of any file that's read, even one that has been edited.
+pub spec fn Clip.is_well_formed(self) -> Bool { @is_in_order() and @is_on_grid() }
+
 // The section and its steps take some time, and its events ascend inside it.
 pub spec fn Clip.is_in_order(self) -> Bool {
   0 <= @start_tick < @end_tick
@@ -79,7 +82,7 @@ pub fn parse(bytes: [u8]) -> SectionFile fails FormatError {
   }
 
   // Even a file that someone has edited can't give ticks that make no sense.
-  claim if succeeds { result.clip.is_in_order() and result.clip.is_on_grid() }
+  claim if succeeds { result.clip.is_well_formed() }
 
   var input = Input { rest: bytes.strip_prefix(byte_order_mark) else bytes }
   place = input.place()
@@ -125,9 +128,9 @@ fn Input.clip(edit self) -> Clip fails FormatError {
     if bytes == section_bytes(section) { succeeds and result.is_copy_of(section) }
   }
 
-  claim if succeeds { result.is_in_order() and result.is_on_grid() }
+  claim if succeeds { result.is_well_formed() }
 
-  (name, ticks_per_step, start_tick) = @head()
+  Head { name, ticks_per_step, start_tick } = @head()
   prove every section: Section {
     if bytes == section_bytes(section) {
       start_tick == section.start_step * section.grid.ticks_per_step
@@ -138,7 +141,7 @@ fn Input.clip(edit self) -> Clip fails FormatError {
     }
   } by {
     ordered_before(section, section.end_step)
-    no_line_is_empty(events_before(section, section.end_step))
+    each_event_takes_a_byte(events_before(section, section.end_step))
   }
 
   events = @events(start_tick, ticks_per_step)
@@ -154,23 +157,29 @@ fn Input.clip(edit self) -> Clip fails FormatError {
   Clip { name, ticks_per_step, start_tick, end_tick, events }
 }
 
-// Reads the section's name, its ticks per step and its start tick.
-fn Input.head(edit self) -> (Name, Int, Int) fails FormatError {
+// What a file says of its section before the events.
+data Head { name: Name, ticks_per_step: Int, start_tick: Int }
+
+fn Input.head(edit self) -> Head fails FormatError {
   claim every section: Section {
     if (old @rest).starts_with(head_bytes(section)) {
       succeeds
-        and result == (section.name, section.grid.ticks_per_step, section.start_tick())
+        and result.name == section.name
+        and result.ticks_per_step == section.grid.ticks_per_step
+        and result.start_tick == section.start_tick()
         and old @rest == head_bytes(section) + @rest
     }
   }
 
-  claim if succeeds { result.1 >= 1 and result.2 % result.1 == 0 }
+  claim if succeeds {
+    result.ticks_per_step >= 1 and result.start_tick % result.ticks_per_step == 0
+  }
 
   name = @name_of("section")
   ticks_per_step = @number_of("ticks-per-step", least: 1)
   start_tick = @number_of("start", least: 0)
   if start_tick % ticks_per_step != 0 { @reject(:between_steps) }
-  (name, ticks_per_step, start_tick)
+  Head { name, ticks_per_step, start_tick }
 }
 
 spec fn are_next(rest: [u8], events: [Event], start_tick: Int, ticks_per_step: Int) -> Bool {
@@ -242,8 +251,13 @@ fn Input.event(edit self) -> Event fails FormatError {
   }
 }
 
+// A keyword is the word that begins a line, such as `hit` or `ticks-per-step`.
+fn is_keyword(text: Str) -> Bool {
+  not text.is_empty() and text.bytes.all(letter => letter is 'a'..='z' | '-')
+}
+
 fn Input.number_of(edit self, keyword: Str, least: Int) -> Int fails FormatError {
-  require is_name(keyword)
+  require is_keyword(keyword)
   claim every number: Int {
     if number >= least and (old @rest).starts_with(line_bytes(keyword, signed_decimal(number))) {
       succeeds
@@ -257,7 +271,7 @@ fn Input.number_of(edit self, keyword: Str, least: Int) -> Int fails FormatError
 }
 
 fn Input.name_of(edit self, keyword: Str) -> Name fails FormatError {
-  require is_name(keyword)
+  require is_keyword(keyword)
   claim every name: Name {
     if (old @rest).starts_with(line_bytes(keyword, name)) {
       succeeds and result == name and old @rest == line_bytes(keyword, name) + @rest
@@ -270,7 +284,7 @@ fn Input.name_of(edit self, keyword: Str) -> Name fails FormatError {
 
 // Reads a line that has to begin with this keyword, and returns what follows the space.
 fn Input.value_of(edit self, keyword: Str) -> [u8] fails FormatError {
-  require is_name(keyword)
+  require is_keyword(keyword)
   claim every value: List<u8> {
     if not value.has('\n')
         and not value.has('\r')
@@ -348,7 +362,7 @@ proof fn what_follows(events: [Event], done: Int, whole: [u8], rest: [u8]) {
   prove events == events[..done] + events[done..]
 }
 
-// So a file's events are few enough to fit in a List.
-proof fn no_line_is_empty(events: [Event]) {
+// A file's bytes fit in a List, so this shows that its events do too.
+proof fn each_event_takes_a_byte(events: [Event]) {
   claim events.size <= events.flat_map(event_bytes).size
 }

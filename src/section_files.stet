@@ -138,7 +138,7 @@ pub fn read_file(folder: grants.Readable, index: Size) -> SectionFile fails io.E
 
   // Whatever it holds, its ticks make sense.
   claim if succeeds { grants.Readable.read returned _ }
-  claim if succeeds { result.clip.is_in_order() and result.clip.is_on_grid() }
+  claim if succeeds { result.clip.is_well_formed() }
 
   reading.parse(folder.read(file_name(index)))
 }
