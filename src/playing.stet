@@ -130,7 +130,9 @@ pub spec fn is_replaced(section: Section, name: Str, step: Int) -> Bool {
   is_covered(section.fills, name, section.start_step, section.end_step, step)
 }
 
-// No section has a tick outside this range, but a spec function needs a value there.
+// A spec function needs a value for any arguments, and an Event's tick has to fit in an Int. So
+// this gives no events for a `tick` that's out of range, and tick 0 for a hit that's laid back past
+// the largest Int. Neither happens in a section, whose hits all come before its end tick.
 spec fn events_for(patterns: [Pattern], kind: EventKind, tick: Int) -> [Event] {
   if not (0 <= tick <= Int.max_value()) { return [] }
   patterns.map(each => {

@@ -47,9 +47,11 @@ pub spec fn Track.has(self, step: Int) -> Bool {
 // The track's first step from `step` on, if that's before `end`, or else `end`.
 pub fn Track.next(self, step: Int, end: Int) -> Int {
   require step <= end
-  claim step <= result <= end
   claim result == end or @has(result)
   claim every each in step..result { not @has(each) }
+
+  // This stands apart so that it's quick enough for `must terminate` to use (see `Walk`).
+  claim step <= result <= end
 
   (first, last) = (max(step, @from), min(end, @to))
   if first >= last or @offsets.is_empty() { return end }

@@ -7,6 +7,11 @@ part of section
 const silent_steps_before_skip = 8
 
 // `step` is the first that hasn't been played. The tracks are made when they're first needed.
+//
+// A program that imports the package and says `must terminate` has to see that each loop over a
+// walk ends. Its check only uses claims that are quick to prove, so the range of `step` is a
+// `where`, which it can always rely on. As a claim it would still pass `stet prove` here, but that
+// program couldn't be released.
 pub type Walk { pub readonly section: read Section, pub readonly step: Int, tracks: List<Track>? }
   where section.start_step <= step <= section.end_step
   claim if @tracks is some(tracks) { are_tracks_of(tracks, @section) }
@@ -22,6 +27,8 @@ pub fn Walk.next(edit self) -> List<Event>? {
   claim @section == old @section
   claim events_before(@section, @step) == events_before(@section, old @step) + (result else [])
   claim if result is none { @step == @section.end_step }
+
+  // It moves forward. That stands apart so that it's quick enough for `must terminate` to use.
   claim result is none or @step > old @step
 
   // However long a silence is, only its first few steps are tried.
