@@ -45,8 +45,9 @@ pub fn Fill.clashes_with(self, other: Fill, start: Int, end: Int) -> Bool {
 }
 
 // The steps of a section that no fill with this name covers. Fills are at its ends, so those steps
-// are all in a row, from the first number up to the second.
-pub fn uncovered_steps(fills: [Fill], name: Str, start: Int, end: Int) -> (Int, Int) {
+// are all in a row, from the first number up to the second. It's `internal` for the same reason as
+// `voices`.
+internal fn uncovered_steps(fills: [Fill], name: Str, start: Int, end: Int) -> (Int, Int) {
   require 0 <= start < end
   proved require do_fit(fills, start, end)
   claim start <= result.0 <= end and start <= result.1 <= end

@@ -14,7 +14,9 @@ pub type Voice {
 
 // The voices of a section from the step `start` up to `end`: its patterns' and then its fills', in
 // the order given. Finding one can take a pass over the fills, so it only finds those wanted.
-pub fn voices(
+// It isn't `pub`, or each program that imports the package would have to prove its
+// `proved require`.
+internal fn voices(
   patterns: [Pattern],
   fills: [Fill],
   start: Int,
