@@ -11,7 +11,7 @@ const silent_steps_before_skip = 8
 // A program that imports the package and says `must terminate` has to see that each loop over a
 // walk ends. Its check only uses claims that are quick to prove, so the range of `step` is a
 // `where`, which it can always rely on. As a claim it would still pass `stet prove` here, but that
-// program couldn't be released.
+// program couldn't be released, which test/readme.sh checks.
 pub type Walk { pub readonly section: read Section, pub readonly step: Int, tracks: List<Track>? }
   where section.start_step <= step <= section.end_step
   claim if @tracks is some(tracks) { are_tracks_of(tracks, @section) }
