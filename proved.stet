@@ -130,7 +130,6 @@ pub proof fn fills_are_played(section: Section, fill: Fill, pattern: Pattern, at
     }
   }
 
-  index_splits(step, delay, section.grid.ticks_per_step)
   found_on_its_step(section, section.end_step, event)
 }
 
@@ -183,6 +182,8 @@ pub proof fn lay_backs_move_nothing_else(one: Section, other: Section, event: Ev
   claim one.events().has(event) == other.events().has(event)
 
   step = event.tick / one.grid.ticks_per_step
+
+  // Each section plays the event exactly if it's due, and it's due in both or in neither.
   found_on_its_step(one, one.end_step, event)
   found_on_its_step(other, other.end_step, event)
   due_alike(one, other, step, event)

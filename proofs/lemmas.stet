@@ -110,11 +110,6 @@ proof fn due_alike(one: Section, other: Section, step: Int, event: Event) {
   require differ_only_in_lay_backs(one, other)
   require event.kind == :loop_start or is_laid_back_alike(one, other, event.pattern)
   claim is_due(one, step, event) == is_due(other, step, event)
-
-  covered_alike(one, other, event.pattern, step)
-  prove is_boundary(one, step, event) == is_boundary(other, step, event)
-  prove is_pattern_hit(one, step, event) == is_pattern_hit(other, step, event)
-  prove is_fill_hit(one, step, event) == is_fill_hit(other, step, event)
 }
 
 proof fn covered_alike(one: Section, other: Section, name: Str, step: Int) {

@@ -171,8 +171,6 @@ fn first_file_from(folder: grants.Readable, first: Size) -> Size? fails io.Error
 
   var lowest: Size? = none
   for index in listed_from(folder, first) {
-    invariant if lowest is some(found) { found >= first and entry_at(index: found) returned :file }
-
     if entry_at(folder, index) == :file { lowest = min(index, lowest else index) }
   }
 

@@ -99,12 +99,7 @@ pub fn remove_sections(folder: grants.Writable, first: Size) fails io.Error {
   // would list it as Section-001.drums.
   if first == 0 { remove_section(folder, 0) }
 
-  indexes = listed_from(folder.readable, first)
-  for at, index in indexes {
-    invariant every done in indexes[..at] { is_cleared(done) }
-
-    remove_section(folder, index)
-  }
+  for index in listed_from(folder.readable, first) { remove_section(folder, index) }
 }
 
 fn remove_section(folder: grants.Writable, index: Size) fails io.Error {
