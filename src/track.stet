@@ -28,13 +28,16 @@ pub fn Track.of_hits(voice: Voice) -> Track {
 
   // A short section only pays for the part of a long pattern that it plays.
   loop_size = pattern.steps.size
+  first = (from - origin) % loop_size
   var offsets = List<Size>()
   for offset in 0..min(loop_size, to - from) {
     invariant every each: Size {
       offsets.has(each) == (each < offset and pattern.hits_at(from - origin + each))
     }
 
-    if pattern.hits_at(from - origin + offset) { offsets.push(offset) }
+    // This wraps around by subtracting, since a division for each step would be much of the work.
+    place = if first + offset < loop_size { first + offset } else { first + offset - loop_size }
+    if pattern.steps[place] { offsets.push(offset) }
   }
 
   Track { from, to, loop_size, offsets }
